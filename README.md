@@ -1,0 +1,2 @@
+# truth
+A Stet package for three-valued and four-valued truth that carries its reasons.
