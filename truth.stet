@@ -66,3 +66,94 @@ pub fn fact<Label: Key + Copy + Owned>(label: Label, truth: Truth) -> Answer<Lab
 pub fn Answer.not(take self) -> Answer<Label> {
   Answer { truth: @truth.opposite(), reasons: @reasons }
 }
+
+// Yes if at least `needed` of the parts are yes, and no if too many are no for that ever to happen.
+// Otherwise it's held up by the parts that aren't definite, and is contradictory if one of them is.
+pub fn at_least<Label: Key + Copy + Owned>(needed: Int, parts: [Answer<Label>]) -> Answer<Label> {
+  claim (result.truth == :yes) == (parts.count(part => part.truth == :yes) >= needed)
+  claim (result.truth == :no) == (parts.count(part => part.truth != :no) < needed)
+  claim result.truth.is_definite()
+    or (result.truth == :contradictory) == any part in parts { part.truth == :contradictory }
+
+  claim every reason: Fact<Label> {
+    result.reasons.has(reason)
+      == (0 < needed <= parts.size and any part in parts {
+        part.truth.accounts_for(result.truth) and part.reasons.has(reason)
+      })
+  }
+
+  truth = threshold_truth(needed, parts)
+  var reasons = Set<Fact<Label>>()
+
+  // Outside this range the parts make no difference, so they aren't reasons.
+  if 0 < needed <= parts.size {
+    for part in parts {
+      if part.truth.accounts_for(truth) { reasons.add_all(part.reasons) }
+    }
+  }
+
+  Answer { truth, reasons }
+}
+
+// Yes if every part is yes, as when there are none, and no if some part is no.
+pub fn all<Label: Key + Copy + Owned>(parts: [Answer<Label>]) -> Answer<Label> {
+  at_least(parts.size, parts)
+}
+
+// Yes if some part is yes, and no if every part is no, as when there are none.
+pub fn any<Label: Key + Copy + Owned>(parts: [Answer<Label>]) -> Answer<Label> {
+  at_least(1, parts)
+}
+
+fn threshold_truth<Label: Key + Copy + Owned>(needed: Int, parts: [Answer<Label>]) -> Truth {
+  if parts.count(part => part.truth == :yes) >= needed { return :yes }
+  if parts.count(part => part.truth != :no) < needed { return :no }
+  if parts.any(part => part.truth == :contradictory) { :contradictory } else { :unknown }
+}
+
+// Whether a part with this truth passes its reasons on to a whole that came out as `whole`.
+fn Truth.accounts_for(self, whole: Truth) -> Bool {
+  if whole.is_definite() { self == whole } else { not @is_definite() }
+}
+
+// Returns the labels of the facts that settled a yes or a no. It's empty for any other answer.
+pub fn Answer.settled_by(self) -> List<Label> {
+  claim every label: Label {
+    result.has(label) == (@cites(label, :yes) or @cites(label, :no))
+  }
+
+  @labels_where(truth => truth.is_definite())
+}
+
+// Returns the labels that are still worth asking about, whether missing or conflicting.
+pub fn Answer.to_ask(self) -> List<Label> {
+  claim result.is_empty() == @truth.is_definite()
+  claim every label: Label {
+    result.has(label) == (@cites(label, :unknown) or @cites(label, :contradictory))
+  }
+
+  @labels_where(truth => not truth.is_definite())
+}
+
+// Returns the labels of the unknown facts that are holding the answer up.
+pub fn Answer.missing(self) -> List<Label> {
+  claim every label: Label { result.has(label) == @cites(label, :unknown) }
+
+  @labels_where(truth => truth == :unknown)
+}
+
+// Returns the labels of the contradictory facts that are holding the answer up.
+pub fn Answer.conflicting(self) -> List<Label> {
+  claim every label: Label { result.has(label) == @cites(label, :contradictory) }
+
+  @labels_where(truth => truth == :contradictory)
+}
+
+fn Answer.labels_where(self, is_wanted: fn(Truth) -> Bool) -> List<Label> {
+  @reasons.filter_map(reason => if is_wanted(reason.truth) { some(reason.label) } else { none })
+}
+
+// Whether the answer gives this fact as a reason.
+pub spec fn Answer.cites(self, label: Label, truth: Truth) -> Bool {
+  @reasons.has(Fact { label, truth })
+}

@@ -13,3 +13,45 @@ test "not swaps yes and no, and keeps the fact as it was given" {
   expect Truth.all.map(truth => fact(1, truth).not().truth) == [:no, :yes, :unknown, :contradictory]
   expect fact("banned", :no).not().reasons.keys() == [Fact { label: "banned", truth: :no }]
 }
+
+// Labels each truth with its position.
+fn numbered(truths: [Truth]) -> List<Answer<Int>> {
+  List.filled_by(truths.size, at => fact(at, truths[at]))
+}
+
+test "a threshold that's met is settled by every part that's yes" {
+  answer = at_least(2, numbered([:yes, :no, :yes, :contradictory, :yes]))
+  expect answer.truth == :yes and answer.settled_by() == [0, 2, 4] and answer.to_ask() == []
+}
+
+test "a threshold that's out of reach is settled by every part that's no" {
+  answer = at_least(3, numbered([:no, :yes, :unknown, :no]))
+  expect answer.truth == :no and answer.settled_by() == [0, 3] and answer.to_ask() == []
+}
+
+test "a threshold that's held up tells missing facts from conflicting ones" {
+  answer = at_least(2, numbered([:unknown, :yes, :contradictory, :no, :unknown]))
+  expect answer.truth == :contradictory and answer.settled_by() == []
+  expect answer.to_ask() == [0, 2, 4] and answer.missing() == [0, 4] and answer.conflicting() == [2]
+}
+
+test "a threshold that no facts could change has no reasons" {
+  parts = numbered([each(Truth.all), each(Truth.all)])
+  met = at_least(each(0, -1, Int.min_value()), parts)
+  unmet = at_least(each(3, Int.max_value()), parts)
+  expect met.truth == :yes and met.reasons.is_empty()
+  expect unmet.truth == :no and unmet.reasons.is_empty()
+}
+
+expect all(numbered([])).truth == :yes and any(numbered([])).truth == :no
+
+test "nothing is asked about a branch that's already settled" {
+  identity = any([fact("passport", :yes), fact("license", :contradictory), fact("card", :unknown)])
+  answer = all([identity, fact("resident", :unknown)])
+  expect answer.truth == :unknown and answer.to_ask() == ["resident"]
+}
+
+test "a part that's given twice counts twice, and is named once" {
+  answer = at_least(2, [fact("adult", :yes), fact("adult", :yes)])
+  expect answer.truth == :yes and answer.settled_by() == ["adult"]
+}
