@@ -52,6 +52,9 @@ pub type Answer<Label: Key + Copy + Owned> {
     every reason in @reasons { reason.truth == :unknown }
   }
 
+// Two answers are equal if they have the same truth, and the same reasons in any order.
+Answer is Equal
+
 // Returns the answer that one fact gives.
 pub fn fact<Label: Key + Copy + Owned>(label: Label, truth: Truth) -> Answer<Label> {
   claim result.truth == truth
@@ -65,6 +68,36 @@ pub fn fact<Label: Key + Copy + Owned>(label: Label, truth: Truth) -> Answer<Lab
 // Swaps yes and no. The reasons stay as they were given.
 pub fn Answer.not(take self) -> Answer<Label> {
   Answer { truth: @truth.opposite(), reasons: @reasons }
+}
+
+// The same as `all` of the two. It adds to this answer's reasons in place, so that a long chain
+// takes linear time.
+pub fn Answer.and(take self, other: Answer<Label>) -> Answer<Label> {
+  claim result == all([old self, other])
+
+  truth = both(@truth, other.truth)
+  var reasons = @reasons
+  if not @truth.accounts_for(truth) { reasons = Set() }
+  if other.truth.accounts_for(truth) { reasons.add_all(other.reasons) }
+  Answer { truth, reasons }
+}
+
+// The same as `any` of the two.
+pub fn Answer.or(take self, take other: Answer<Label>) -> Answer<Label> {
+  claim result == any([old self, old other])
+
+  @not().and(other.not()).not()
+}
+
+// Belnap's logic makes unknown and contradictory come to no. Here a fact that's in dispute can't
+// settle anything, so they come to contradictory.
+table both(left: Truth, right: Truth) -> Truth {
+  :no            | _              => :no
+  _              | :no            => :no
+  :contradictory | _              => :contradictory
+  _              | :contradictory => :contradictory
+  :yes           | :yes           => :yes
+  _              | _              => :unknown
 }
 
 // Yes if at least `needed` of the parts are yes, and no if too many are no for that ever to happen.

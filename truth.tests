@@ -55,3 +55,30 @@ test "a part that's given twice counts twice, and is named once" {
   answer = at_least(2, [fact("adult", :yes), fact("adult", :yes)])
   expect answer.truth == :yes and answer.settled_by() == ["adult"]
 }
+
+// Has a row for each left side and a letter for each right side, in the order of Truth's cases.
+fn truth_table(combine: fn(Truth, Truth) -> Truth) -> List<Text> {
+  Truth.all.map(left => Truth.all.map(right => combine(left, right).name[..1]).join(""))
+}
+
+test "the tables of and and or" {
+  expect truth_table((left, right) => fact(0, left).and(fact(1, right)).truth)
+    == ["ynuc", "nnnn", "unuc", "cncc"]
+  expect truth_table((left, right) => fact(0, left).or(fact(1, right)).truth)
+    == ["yyyy", "ynuc", "yuuc", "yccc"]
+}
+
+test "a disputed fact and a missing one neither approve nor refuse anyone" {
+  veteran = fact("veteran", :contradictory)
+  disabled = fact("disabled", :unknown)
+  for answer in [veteran.or(disabled), veteran.and(disabled)] {
+    expect answer.truth == :contradictory
+    expect answer.conflicting() == ["veteran"] and answer.missing() == ["disabled"]
+  }
+}
+
+test "and and or give the same answers as all and any" {
+  left = fact("left", each(Truth.all))
+  right = fact("right", each(Truth.all))
+  expect left.and(right) == all([left, right]) and left.or(right) == any([left, right])
+}
