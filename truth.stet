@@ -27,6 +27,16 @@ pub fn Truth.to_bool(self) -> Bool? {
 
 pub fn Truth.is_definite(self) -> Bool { self is :yes | :no }
 
+// Combines two reports of one fact. A report of :unknown adds nothing, and no majority outvotes a
+// report that disagrees.
+pub fn Truth.pool(self, other: Truth) -> Truth {
+  claim result.affirms() == (@affirms() or other.affirms())
+  claim result.denies() == (@denies() or other.denies())
+
+  if self == :unknown { return other }
+  if other == :unknown or other == self { self } else { :contradictory }
+}
+
 fn Truth.opposite(self) -> Truth {
   match self {
     :yes => :no
@@ -63,6 +73,17 @@ pub fn fact<Label: Key + Copy + Owned>(label: Label, truth: Truth) -> Answer<Lab
   }
 
   Answer { truth, reasons: Set.of([Fact { label, truth }]) }
+}
+
+// Returns the answer that separate reports of one fact give together. With none, it's unknown.
+pub fn pool<Label: Key + Copy + Owned>(label: Label, reports: [Truth]) -> Answer<Label> {
+  claim result.truth.affirms() == any report in reports { report.affirms() }
+  claim result.truth.denies() == any report in reports { report.denies() }
+  claim result == fact(label, result.truth)
+
+  var truth = Truth.unknown
+  for report in reports { truth = truth.pool(report) }
+  fact(label, truth)
 }
 
 // Swaps yes and no. The reasons stay as they were given.
@@ -185,6 +206,49 @@ pub fn Answer.conflicting(self) -> List<Label> {
 fn Answer.labels_where(self, is_wanted: fn(Truth) -> Bool) -> List<Label> {
   @reasons.filter_map(reason => if is_wanted(reason.truth) { some(reason.label) } else { none })
 }
+
+// What's been reported so far, pooled by label. Answers that are built from one Facts agree on the
+// truth of each label, and every fact starts as unknown.
+pub type Facts<Label: Key + Copy + Owned> { truths: Map<Label, Truth> }
+
+pub fn Facts.new() -> Facts<Label> {
+  claim every label: Label { result.truth_of(label) == :unknown }
+
+  Facts { truths: Map() }
+}
+
+// Pools a report with the earlier ones of the same fact.
+pub fn Facts.report(edit self, label: Label, truth: Truth) {
+  claim @truth_of(label) == (old self).truth_of(label).pool(truth)
+  claim every other: Label {
+    other == label or @truth_of(other) == (old self).truth_of(other)
+  }
+
+  @truths[label] = @truth_of(label).pool(truth)
+}
+
+// Replaces all the earlier reports of a fact, as when a dispute has been looked into.
+pub fn Facts.resolve(edit self, label: Label, truth: Truth) {
+  claim @truth_of(label) == truth
+  claim every other: Label {
+    other == label or @truth_of(other) == (old self).truth_of(other)
+  }
+
+  @truths[label] = truth
+}
+
+// Returns the answer that a fact gives now. Later reports don't change that answer.
+pub fn Facts.get(self, label: Label) -> Answer<Label> { fact(label, @truth_of(label)) }
+
+pub fn Facts.truth_of(self, label: Label) -> Truth { @truths.get(label) else :unknown }
+
+// The claims above are written in terms of these definitions.
+
+// Whether some source has said yes.
+pub spec fn Truth.affirms(self) -> Bool { self is :yes | :contradictory }
+
+// Whether some source has said no.
+pub spec fn Truth.denies(self) -> Bool { self is :no | :contradictory }
 
 // Whether the answer gives this fact as a reason.
 pub spec fn Answer.cites(self, label: Label, truth: Truth) -> Bool {

@@ -82,3 +82,41 @@ test "and and or give the same answers as all and any" {
   right = fact("right", each(Truth.all))
   expect left.and(right) == all([left, right]) and left.or(right) == any([left, right])
 }
+
+expect truth_table((left, right) => left.pool(right)) == ["ycyc", "cnnc", "ynuc", "cccc"]
+
+test "one report that disagrees makes a fact contradictory, wherever it comes" {
+  var reports: List<Truth> = [:yes, :unknown, :yes, :yes]
+  expect pool("employed", reports) == fact("employed", :yes)
+  reports.insert(each(0..=4), :no)
+  expect pool("employed", reports) == fact("employed", :contradictory)
+}
+
+test "a fact that nobody has reported is worth asking about" {
+  expect pool("employed", []).missing() == ["employed"]
+  expect Facts<Text>().get("employed").missing() == ["employed"]
+}
+
+test "a dispute lasts until it's resolved, and a later report can reopen it" {
+  var facts = Facts<Text>()
+  facts.report("adult", :yes)
+  for report in [Truth.yes, :no, :no] { facts.report("employed", report) }
+  expect facts.get("employed").conflicting() == ["employed"]
+
+  facts.resolve("employed", :no)
+  expect facts.get("employed") == fact("employed", :no)
+
+  facts.report("employed", :yes)
+  expect facts.truth_of("employed") == :contradictory and facts.truth_of("adult") == :yes
+}
+
+type Question = consents | lives_at(Text)
+data About { person: Text, question: Question }
+
+test "a label can be a record that holds text and variants" {
+  consent = About { person: "Ann", question: :consents }
+  address = About { person: "Ann", question: :lives_at("1 Mill Lane") }
+  var facts = Facts<About>()
+  facts.report(consent, :yes)
+  expect facts.get(consent).and(facts.get(address)).to_ask() == [address]
+}
