@@ -151,11 +151,17 @@ pub fn at_least<Label: Key + Copy + Owned>(needed: Int, parts: [Answer<Label>]) 
 
 // Yes if every part is yes, as when there are none, and no if some part is no.
 pub fn all<Label: Key + Copy + Owned>(parts: [Answer<Label>]) -> Answer<Label> {
+  claim (result.truth == :yes) == every part in parts { part.truth == :yes }
+  claim (result.truth == :no) == any part in parts { part.truth == :no }
+
   at_least(parts.size, parts)
 }
 
 // Yes if some part is yes, and no if every part is no, as when there are none.
 pub fn any<Label: Key + Copy + Owned>(parts: [Answer<Label>]) -> Answer<Label> {
+  claim (result.truth == :yes) == any part in parts { part.truth == :yes }
+  claim (result.truth == :no) == every part in parts { part.truth == :no }
+
   at_least(1, parts)
 }
 
