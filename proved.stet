@@ -1,6 +1,8 @@
 // The laws that compare several calls. This file is only here for its proofs, and the package's
 // users can't import it.
-import ./truth { Answer, Truth }
+import ./laws/induction
+import ./laws/rules { Rule, ask, keeps_definite_facts }
+import ./truth { Answer, Facts, Truth }
 
 // Equal answers have the same reasons, so these say more than that the truths agree.
 pub proof fn de_morgan(left: Answer<Int>, right: Answer<Int>) {
@@ -34,4 +36,60 @@ pub proof fn pooling_ignores_order_and_repeats(first: Truth, second: Truth, thir
   claim first.pool(second) == second.pool(first)
   claim first.pool(second).pool(third) == first.pool(second.pool(third))
   claim first.pool(first) == first
+}
+
+// The other facts may be unknown, or anything else.
+pub proof fn reasons_are_enough(rule: Rule, facts: Facts<Int>, others: Facts<Int>) {
+  spec answer = ask(rule, facts)
+
+  claim if answer.truth is :yes | :no
+      and every reason in answer.reasons { others.truth_of(reason.label) == reason.truth } {
+    ask(rule, others).truth == answer.truth
+  } by {
+    induction.stands_on_reasons(rule, facts, others)
+  }
+}
+
+// This holds even among contradictions, and covers resolving them too.
+pub proof fn filling_in_keeps_a_definite_answer(rule: Rule, before: Facts<Int>, after: Facts<Int>) {
+  spec answer = ask(rule, before)
+
+  require keeps_definite_facts(before, after)
+
+  claim if answer.truth is :yes | :no { ask(rule, after).truth == answer.truth }
+
+  induction.stands_on_definite_facts(rule, before, after)
+}
+
+pub proof fn three_values_stay_three(rule: Rule, facts: Facts<Int>) {
+  require every label: Int { facts.truth_of(label) != :contradictory }
+
+  claim ask(rule, facts).truth != :contradictory
+}
+
+pub proof fn asking_settles_it(rule: Rule, before: Facts<Int>, after: Facts<Int>) {
+  spec answer = ask(rule, before)
+
+  require keeps_definite_facts(before, after)
+
+  claim if answer.truth is :unknown | :contradictory
+      and every reason in answer.reasons { after.truth_of(reason.label) is :yes | :no } {
+    ask(rule, after).truth is :yes | :no
+  } by {
+    induction.settles(rule, before, after)
+  }
+}
+
+pub proof fn nothing_else_settles_it(rule: Rule, before: Facts<Int>, after: Facts<Int>) {
+  spec answer = ask(rule, before)
+
+  require keeps_definite_facts(before, after)
+
+  claim if answer.truth is :unknown | :contradictory and every reason in answer.reasons {
+    after.truth_of(reason.label) is :unknown | :contradictory
+  } {
+    ask(rule, after).truth is :unknown | :contradictory
+  } by {
+    induction.stays_held_up(rule, before, after)
+  }
 }
