@@ -213,6 +213,13 @@ fn Answer.labels_where(self, is_wanted: fn(Truth) -> Bool) -> List<Label> {
   @reasons.filter_map(reason => if is_wanted(reason.truth) { some(reason.label) } else { none })
 }
 
+// Describes the answer in a line, such as "no (adult: no, banned: yes)".
+pub fn Answer.explain<Label: Key + Copy + Owned + Shown>(self) -> Text {
+  if @reasons.is_empty() { return @truth.name }
+  reasons = @reasons.map(reason => "{reason.label}: {reason.truth}")
+  "{@truth} ({reasons.join(", ")})"
+}
+
 // What's been reported so far, pooled by label. Answers that are built from one Facts agree on the
 // truth of each label, and every fact starts as unknown.
 pub type Facts<Label: Key + Copy + Owned> { truths: Map<Label, Truth> }

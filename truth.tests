@@ -120,3 +120,11 @@ test "a label can be a record that holds text and variants" {
   facts.report(consent, :yes)
   expect facts.get(consent).and(facts.get(address)).to_ask() == [address]
 }
+
+test "an explanation gives each reason with its own truth" {
+  expect fact("adult", :no).and(fact("banned", :yes).not()).explain()
+    == "no (adult: no, banned: yes)"
+  expect any(numbered([:unknown, :no, :contradictory])).explain()
+    == "contradictory (0: unknown, 2: contradictory)"
+  expect all(numbered([])).explain() == "yes"
+}
