@@ -128,3 +128,17 @@ test "an explanation gives each reason with its own truth" {
     == "contradictory (0: unknown, 2: contradictory)"
   expect all(numbered([])).explain() == "yes"
 }
+
+// This would run out of time if each step copied the reasons so far.
+test "a long list and a long chain keep every reason" {
+  parts = numbered(List.filled(100_000, Truth.unknown))
+  var every_part = all(numbered([])), some_part = any(numbered([]))
+  for part in parts {
+    every_part = every_part.and(part)
+    some_part = some_part.or(part)
+  }
+
+  labels = List.filled_by(parts.size, at => at)
+  expect every_part.to_ask() == labels and some_part.to_ask() == labels
+  expect at_least(500, parts).to_ask() == labels
+}
