@@ -38,6 +38,12 @@ pub proof fn pooling_ignores_order_and_repeats(first: Truth, second: Truth, thir
   claim first.pool(first) == first
 }
 
+// A Rule has no cases for these two, so this is what makes the laws below cover them.
+pub proof fn quantifiers_are_thresholds(parts: [Answer<Int>]) {
+  claim truth.all(parts) == truth.at_least(parts.size, parts)
+  claim truth.any(parts) == truth.at_least(1, parts)
+}
+
 // The other facts may be unknown, or anything else.
 pub proof fn reasons_are_enough(rule: Rule, facts: Facts<Int>, others: Facts<Int>) {
   spec answer = ask(rule, facts)
