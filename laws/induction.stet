@@ -118,6 +118,8 @@ pub proof fn stays_held_up(rule: Rule, before: Facts<Int>, after: Facts<Int>) {
   if rule is :both(left, right) | :either(left, right) {
     stands_on_definite_facts(left, before, after)
     stands_on_definite_facts(right, before, after)
+
+    // Neither side can have become both a yes and a no.
     met_may_be_met(left, after)
     met_may_be_met(right, after)
     if is_held_up(left, before) { stays_held_up(left, before, after) }
@@ -130,7 +132,6 @@ pub proof fn stays_held_up(rule: Rule, before: Facts<Int>, after: Facts<Int>) {
         and may_be_met(part, after) == may_be_met(part, before)
     } by {
       stands_on_definite_facts(part, before, after)
-      met_may_be_met(part, after)
       if is_held_up(part, before) { stays_held_up(part, before, after) }
     }
   }
