@@ -3,6 +3,8 @@
 ## Open questions
 - **What is "unknown or contradictory"?** SPEC.md gives no tables. Belnap's four-valued logic says true (and false for "and"), which would approve an applicant on one disputed fact and one that nobody has checked. This package takes the safer reading: both are contradictory, and name both facts. Every other entry for and, or, not and pooling is Belnap's.
 - **Should the reasons be as few as possible?** SPEC.md only asks that they be enough. An answer gives the reasons of every part that agrees with it, so that someone who fails two conditions hears of both, and the order of the parts doesn't matter.
+- **Does "any label type" include floats?** Reasons are kept in a Set, so a label has to be able to be a key. That leaves out floats, Maps and Sets.
+- **Should pooling say which sources disagreed?** Reports of one fact share its label, so an answer names the fact. The caller keeps track of who said what.
 
 ## Rules that must always hold
 1. A yes or a no never rests on a fact that's missing or disputed.
@@ -13,3 +15,9 @@
 6. Pooling never hides a disagreement or invents one, whatever order the reports come in.
 
 ## Other rules
+- `all` of nothing is yes, and `any` of nothing is no. Neither has reasons.
+- A threshold of zero or less is yes, and one above the number of parts is no. Neither has reasons.
+- A part that's given twice counts twice toward a threshold, and its facts are named once.
+- Labels are listed in the order of the parts that passed them on. `==` on answers ignores that order.
+- Two calls of `fact` that give one label different truths aren't pooled. They're two facts, and an answer may list the label once for each.
+- A report that comes after `Facts.resolve` is pooled with the resolved truth, so it can reopen the dispute.

@@ -1,2 +1,66 @@
 # truth
-A Stet package for three-valued and four-valued truth that carries its reasons.
+A Stet package for checks that run before all the facts are in, or after two sources have disagreed. A fact is `:yes`, `:no`, `:unknown` or `:contradictory`, and every answer carries the facts that settled it, or the ones still worth asking about.
+
+Add this folder to your project with `stet add DIR local/truth`, and then:
+
+```stet
+import local/truth { fact }
+
+fn main() {
+  adult = fact("adult", :yes)
+  student = fact("student", :unknown)
+  employed = truth.pool("employed", [:yes, :no])  // Two sources disagree.
+
+  eligible = adult.and(student.or(employed))
+  Console.print(eligible.explain())  // contradictory (student: unknown, employed: contradictory)
+  Console.print("{eligible.missing()}")  // ["student"]
+
+  // Once the applicant is known to be a student, the dispute no longer matters.
+  later = adult.and(fact("student", :yes).or(employed))
+  Console.print(later.explain())  // yes (adult: yes, student: yes)
+}
+```
+
+The demo follows an application as its reports arrive. Run it with `stet run demo/main.stet`.
+
+## Calls
+A label can be of any type that can be a Map's key and owns its data, such as Text, Int, or your own variant or record. If a rule uses a label twice, give it the same truth both times, as a `Facts` does for you.
+
+| To get an answer | It gives |
+|-|-|
+| `fact(label, truth)` | One fact. `Truth.of` converts a Bool, or an optional one. |
+| `pool(label, reports)` | One fact from several reports. It's contradictory if any two disagree, and an unknown report adds nothing. |
+| `facts.get(label)` | One fact from a `Facts<Label>()`, whose `report` pools reports as they arrive, and whose `resolve` replaces them. |
+| `a.and(b)`, `all(parts)` | Yes if every part is yes, and no if some part is no. |
+| `a.or(b)`, `any(parts)` | Yes if some part is yes, and no if every part is no. |
+| `at_least(n, parts)` | Yes if n parts are yes, and no if too many are no for that to happen. |
+| `a.not()` | Yes for no, and no for yes. For "at most n", write `at_least(n + 1, parts).not()`. |
+
+An answer that's neither yes nor no is *held up*. It's contradictory if a contradictory fact is among those holding it up, and otherwise unknown. So `unknown or contradictory` is contradictory, and so is `unknown and contradictory`. **That differs from Belnap's logic,** where they're true and false.
+
+| To read an answer | It gives |
+|-|-|
+| `truth` | One of the four values, which has `is_definite()` and `to_bool()`. |
+| `settled_by()` | The labels behind a yes or a no, from every part that agrees with it. |
+| `to_ask()` | The labels that are holding it up. `missing()` and `conflicting()` give each kind. |
+| `reasons` | Either of those, as a Set of facts that each have a `label` and a `truth`. |
+| `explain()` | A line of text, if the labels can be printed. |
+
+Each part is judged by itself. So `a.or(a.not())` is held up until `a` is known, and a rule that uses a fact twice may ask about one that can't matter, as `a.or(a.and(b))` does about `b`.
+
+## What's proved
+These hold however the calls are nested, where each label has one truth. The laws are in proved.stet, and each call's own claims are in truth.stet.
+- A yes or a no never rests on a fact that's missing or disputed.
+- Filling in unknowns, or resolving contradictions, never changes a yes or a no.
+- The reasons for a yes or a no produce it alone, whether the other facts are unknown or anything else.
+- An answer that's held up names something to ask about. While the definite facts stand, clearing up all that it names settles it, and clearing up only others doesn't.
+- De Morgan's laws hold for all four values, for connectives, quantifiers and thresholds, with the same reasons on both sides.
+- With no contradictory facts there are no contradictory answers, so the same calls serve for three-valued truth.
+- Pooling never hides a disagreement or invents one, whatever order the reports come in.
+
+The proofs are checked for Int labels, and cover calls that don't run out of memory.
+
+## What's only tested
+- If no fact is used twice, each one that's asked about could tip the answer. That's compared with two-valued logic, on generated rules.
+- Text and record labels, the wording of `explain`, and the order of labels in a list.
+- A list and a chain of 100,000 facts.
