@@ -56,6 +56,21 @@ test "a part that's given twice counts twice, and is named once" {
   expect answer.truth == :yes and answer.settled_by() == ["adult"]
 }
 
+test "each list keeps the order of the parts, and a repeat keeps its first place" {
+  truth = each(Truth.all)
+  (b, c, a) = (fact("b", truth), fact("c", truth), fact("a", truth))
+  for answer in [all([b, c, a, b]), any([b, c, b, a]), b.and(c).or(a), b.or(c.and(a.or(b)))] {
+    listed = match truth {
+      :yes | :no => answer.settled_by()
+      :unknown => answer.missing()
+      :contradictory => answer.conflicting()
+    }
+
+    expect listed == ["b", "c", "a"]
+    expect answer.settled_by() + answer.to_ask() == listed
+  }
+}
+
 // Has a row for each left side and a letter for each right side, in the order of Truth's cases.
 fn truth_table(combine: fn(Truth, Truth) -> Truth) -> List<Text> {
   Truth.all.map(left => Truth.all.map(right => combine(left, right).name[..1]).join(""))

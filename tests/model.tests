@@ -1,0 +1,129 @@
+// Compares the package, as its users see it, with a slow model that keeps its reasons in a list.
+import truth { Answer, Fact, Truth, fact }
+
+// With so few labels, one often comes up twice, with the same truth or with another.
+type Label = Int where 0 <= it < 6
+type RunStart = Int where 0 <= it <= 200
+type RunSize = Int where 0 <= it <= 100
+
+type Call =
+  | fact(Label, Truth)
+  | run(RunStart, RunSize, Truth)  // `all` of that many facts, so that some answers are large.
+  | negation(Call)
+  | both(Call, Call)
+  | either(Call, Call)
+  | all(List<Call>)
+  | any(List<Call>)
+  | at_least(u8, List<Call>)
+
+fn facts_in_run(first: RunStart, size: RunSize, known: Truth) -> List<Fact<Int>> {
+  List.filled_by(size, at => Fact { label: first + at, truth: known })
+}
+
+// Goes one outside the useful range at each end.
+fn threshold(pick: u8, parts: [Call]) -> Int { Int(pick) % (parts.size + 2) }
+
+fn Call.answer(self) -> Answer<Int> {
+  match self {
+    :fact(label, known) => fact(Int(label), known)
+    :run(first, size, known) =>
+      truth.all(facts_in_run(first, size, known).map(given => fact(given.label, given.truth)))
+    :negation(part) => part.answer().not()
+    :both(left, right) => left.answer().and(right.answer())
+    :either(left, right) => left.answer().or(right.answer())
+    :all(parts) => truth.all(parts.map(part => part.answer()))
+    :any(parts) => truth.any(parts.map(part => part.answer()))
+    :at_least(pick, parts) =>
+      truth.at_least(threshold(pick, parts), parts.map(part => part.answer()))
+  }
+}
+
+data Model { verdict: Bool?, reasons: List<Fact<Int>> }
+
+fn Call.model(self) -> Model {
+  match self {
+    :fact(label, known) => model_fact(Fact { label: Int(label), truth: known })
+    :run(first, size, known) =>
+      model_at_least(size, facts_in_run(first, size, known).map(model_fact))
+    :negation(part) => {
+      inner = part.model()
+      Model { verdict: inner.verdict.map(holds => not holds), reasons: inner.reasons }
+    }
+    :both(left, right) => model_at_least(2, [left.model(), right.model()])
+    :either(left, right) => model_at_least(1, [left.model(), right.model()])
+    :all(parts) => model_at_least(parts.size, parts.map(part => part.model()))
+    :any(parts) => model_at_least(1, parts.map(part => part.model()))
+    :at_least(pick, parts) =>
+      model_at_least(threshold(pick, parts), parts.map(part => part.model()))
+  }
+}
+
+fn model_fact(given: Fact<Int>) -> Model {
+  verdict = if given.truth is :yes | :no { some(given.truth == :yes) } else { none }
+  Model { verdict, reasons: [given] }
+}
+
+fn model_at_least(needed: Int, parts: [Model]) -> Model {
+  if needed <= 0 or needed > parts.size { return Model { verdict: needed <= 0, reasons: [] } }
+
+  var whole = Model { verdict: none, reasons: [] }
+  if parts.count(part => part.verdict == true) >= needed { whole.verdict = true }
+  if parts.count(part => part.verdict == false) > parts.size - needed { whole.verdict = false }
+  for part in parts {
+    if part.verdict != whole.verdict { continue }
+    for reason in part.reasons { whole.reasons.push_unique(reason) }
+  }
+
+  whole
+}
+
+fn Model.labels(self, wanted: [Truth]) -> List<Int> {
+  @reasons.filter(reason => wanted.has(reason.truth)).map(reason => reason.label)
+}
+
+fn Model.truth(self) -> Truth {
+  match @verdict {
+    some(true) => :yes
+    some(false) => :no
+    none => if @labels([:contradictory]).is_empty() { :unknown } else { :contradictory }
+  }
+}
+
+fn expect_same(answer: Answer<Int>, model: Model) {
+  expect answer.truth == model.truth()
+  expect answer.reasons == Set.of(model.reasons)
+  expect answer.settled_by() == model.labels([:yes, :no])
+  expect answer.to_ask() == model.labels([:unknown, :contradictory])
+  expect answer.missing() == model.labels([:unknown])
+  expect answer.conflicting() == model.labels([:contradictory])
+
+  listed = model.reasons.map(reason => "{reason.label}: {reason.truth}").join(", ")
+  expect answer.explain() == "{model.truth()}" + if listed == "" { "" } else { " ({listed})" }
+}
+
+test "nested calls give the model's truth, and list its labels in its order" (call: Call) {
+  expect_same(call.answer(), call.model())
+}
+
+data Link { first: RunStart, size: RunSize, is_disputed: Bool, is_or: Bool, goes_first: Bool }
+type Links = List<Link> where it.size <= 24
+
+// In a generated Call, most parts disagree and are dropped. Here they all pass their reasons on.
+test "a chain that grows at both ends agrees with the model" (links: Links, is_definite: Bool) {
+  var call = Call.fact(0, if is_definite { :yes } else { :unknown })
+  for link in links {
+    known: Truth = if is_definite {
+      :yes
+    } else if link.is_disputed {
+      :contradictory
+    } else {
+      :unknown
+    }
+
+    part = Call.run(link.first, max(link.size, 1), known)
+    (left, right) = if link.goes_first { (part, call) } else { (call, part) }
+    call = if link.is_or { :either(left, right) } else { :both(left, right) }
+  }
+
+  expect_same(call.answer(), call.model())
+}
