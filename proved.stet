@@ -2,7 +2,31 @@
 // users can't import it.
 import ./laws/induction
 import ./laws/rules { Rule, ask, keeps_definite_facts }
-import ./truth { Answer, Facts, Truth }
+import ./truth { Answer, Fact, Facts, Truth }
+
+pub proof fn equality_ignores_only_order(left: Answer<Int>, right: Answer<Int>) {
+  claim (left == right)
+    == (left.truth == right.truth
+      and every reason: Fact<Int> { left.reasons.has(reason) == right.reasons.has(reason) })
+}
+
+pub proof fn sides_can_be_swapped(left: Answer<Int>, right: Answer<Int>) {
+  claim left.and(right) == right.and(left)
+  claim left.or(right) == right.or(left)
+}
+
+// Whether two facts share a label makes no difference to the truth, so they're never pooled.
+pub proof fn two_truths_are_two_facts(label: Int, other: Int, first: Truth, second: Truth) {
+  spec one = truth.fact(label, first)
+  spec both = one.and(truth.fact(label, second))
+  spec either = one.or(truth.fact(label, second))
+
+  claim both.truth == one.and(truth.fact(other, second)).truth
+  claim either.truth == one.or(truth.fact(other, second)).truth
+  claim if first is :unknown | :contradictory and second is :unknown | :contradictory {
+    both.cites(label, first) and both.cites(label, second) and either == both
+  }
+}
 
 // Equal answers have the same reasons, so these say more than that the truths agree.
 pub proof fn de_morgan(left: Answer<Int>, right: Answer<Int>) {

@@ -71,6 +71,50 @@ test "each list keeps the order of the parts, and a repeat keeps its first place
   }
 }
 
+test "a label that's given two truths is two facts, which aren't pooled" {
+  first = each(Truth.all)
+  second = each(Truth.all.filter(truth => truth != first))
+
+  // Two different labels show what two facts would give.
+  needed = each(1, 2)
+  apart = at_least(needed, numbered([first, second]))
+  parts = [fact(0, first), fact(0, second)]
+  joined = if needed == 1 { parts[0].or(parts[1]) } else { parts[0].and(parts[1]) }
+  for answer in [at_least(needed, parts), joined] {
+    expect answer.truth == apart.truth
+    expect answer.reasons == Set.of(apart.reasons.map(reason => Fact { ..reason, label: 0 }))
+  }
+}
+
+test "a label that's given two truths is listed once for each" {
+  settled = fact("adult", :yes).and(fact("adult", :no).not())
+  expect settled.settled_by() == ["adult", "adult"]
+  expect settled.explain() == "yes (adult: yes, adult: no)"
+
+  held_up = fact("adult", :unknown).or(fact("adult", :contradictory))
+  expect held_up.to_ask() == ["adult", "adult"]
+  expect held_up.missing() == ["adult"] and held_up.conflicting() == ["adult"]
+}
+
+test "answers are equal whatever order their reasons are in" {
+  truth = each(Truth.all)
+  forward = fact("a", truth).and(fact("b", truth))
+  backward = fact("b", truth).and(fact("a", truth))
+  expect forward == backward and forward.explain() != backward.explain()
+}
+
+test "answers differ if their truths or any of their reasons do" {
+  adult = fact("adult", :yes)
+  others = [
+    adult.not(),
+    fact("resident", :yes),
+    fact("adult", :no).not(),
+    adult.and(fact("resident", :yes)),
+  ]
+
+  for other in others { expect adult != other and other != adult }
+}
+
 // Has a row for each left side and a letter for each right side, in the order of Truth's cases.
 fn truth_table(combine: fn(Truth, Truth) -> Truth) -> List<Text> {
   Truth.all.map(left => Truth.all.map(right => combine(left, right).name[..1]).join(""))
