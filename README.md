@@ -43,10 +43,13 @@ An answer that's neither yes nor no is *held up*. It's contradictory if a contra
 | `truth` | One of the four values, which has `is_definite()` and `to_bool()`. |
 | `settled_by()` | The labels behind a yes or a no, from every part that agrees with it. |
 | `to_ask()` | The labels that are holding it up. `missing()` and `conflicting()` give each kind. |
-| `reasons` | Either of those, as a Set of facts that each have a `label` and a `truth`. |
+| `reasons` | Either of those, as a Set of facts that each have a `label` and a `truth`. Don't rely on its order. |
+| `reasons_in_order()` | The same facts as a list. Every list is in the order of the parts that passed its facts on. |
 | `explain()` | A line of text, if the labels can be printed. |
 
 Each part is judged by itself. So `a.or(a.not())` is held up until `a` is known, and a rule that uses a fact twice may ask about one that can't matter, as `a.or(a.and(b))` does about `b`.
+
+A chain of `and` and `or` takes linear time, whichever side it grows on, as long as you don't keep the earlier answers. `all`, `any` and `at_least` copy their parts' reasons, so give them a long list in one call, and don't build a chain of `all([so_far, part])`.
 
 ## What's proved
 These hold however the calls are nested, where each label has one truth. The laws are in proved.stet, and each call's own claims are in truth.stet.

@@ -51,7 +51,14 @@ pub data Fact<Label: Key + Copy + Owned> { label: Label, truth: Truth }
 pub type Answer<Label: Key + Copy + Owned> {
   pub readonly truth: Truth,
   pub readonly reasons: Set<Fact<Label>>,
+
+  // A Set only grows at its end, so this logs the reasons that have been put in front of the rest.
+  // The last entry is listed first.
+  put_first: List<Fact<Label>> = [],
 }
+  claim every reason in @put_first { @reasons.has(reason) }
+  claim @put_first.size <= 2 * @reasons.size
+
   // A yes or a no rests only on definite facts, and no definite fact holds an answer up.
   claim every reason in @reasons { reason.truth.is_definite() == @truth.is_definite() }
 
@@ -63,7 +70,9 @@ pub type Answer<Label: Key + Copy + Owned> {
   }
 
 // Two answers are equal if they have the same truth, and the same reasons in any order.
-Answer is Equal
+Answer<Label> is Equal {
+  fn equals(self, other: Self) -> Bool { @truth == other.truth and @reasons == other.reasons }
+}
 
 // Returns the answer that one fact gives.
 pub fn fact<Label: Key + Copy + Owned>(label: Label, truth: Truth) -> Answer<Label> {
@@ -88,19 +97,46 @@ pub fn pool<Label: Key + Copy + Owned>(label: Label, reports: [Truth]) -> Answer
 
 // Swaps yes and no. The reasons stay as they were given.
 pub fn Answer.not(take self) -> Answer<Label> {
-  Answer { truth: @truth.opposite(), reasons: @reasons }
+  Answer { truth: @truth.opposite(), reasons: @reasons, put_first: @put_first }
 }
 
-// The same as `all` of the two. It adds to this answer's reasons in place, so that a long chain
-// takes linear time.
-pub fn Answer.and(take self, other: Answer<Label>) -> Answer<Label> {
-  claim result == all([old self, other])
+// The same as `all` of the two. It adds to the larger side's reasons in place, so that a long chain
+// takes linear time however it's nested.
+pub fn Answer.and(take self, take other: Answer<Label>) -> Answer<Label> {
+  claim result == all([old self, old other])
 
   truth = both(@truth, other.truth)
+  if not @truth.accounts_for(truth) { return other }
+  if not other.truth.accounts_for(truth) { return self }
+
+  if other.is_worth_reusing(@reasons.size) {
+    var put_first = other.put_first
+    put_first.append(@reasons_in_order().reversed())
+    return Answer { truth, reasons: other.reasons.union(@reasons), put_first }
+  }
+
   var reasons = @reasons
-  if not @truth.accounts_for(truth) { reasons = Set() }
-  if other.truth.accounts_for(truth) { reasons.add_all(other.reasons) }
-  Answer { truth, reasons }
+  other.add_reasons_to(edit reasons)
+  Answer { truth, reasons, put_first: @put_first }
+}
+
+// Copying this many reasons costs about as much as keeping a log.
+const few_reasons = 32
+
+// Whether to put `added` reasons in front of this answer's, and not copy them. Repeats can make a
+// log outgrow its Set, and then one copy drops it.
+fn Answer.is_worth_reusing(self, added: Size) -> Bool {
+  @reasons.size > max(added, few_reasons) and @put_first.size + added <= 2 * @reasons.size
+}
+
+// Adds the reasons that `listed` lacks, in order.
+fn Answer.add_reasons_to(self, edit listed: Set<Fact<Label>>) {
+  claim every reason: Fact<Label> {
+    listed.has(reason) == ((old listed).has(reason) or @reasons.has(reason))
+  }
+
+  for reason in reverse @put_first { listed.add(reason) }
+  listed.add_all(@reasons)
 }
 
 // The same as `any` of the two.
@@ -142,7 +178,7 @@ pub fn at_least<Label: Key + Copy + Owned>(needed: Int, parts: [Answer<Label>]) 
   // Outside this range the parts make no difference, so they aren't reasons.
   if 0 < needed <= parts.size {
     for part in parts {
-      if part.truth.accounts_for(truth) { reasons.add_all(part.reasons) }
+      if part.truth.accounts_for(truth) { part.add_reasons_to(edit reasons) }
     }
   }
 
@@ -174,6 +210,17 @@ fn threshold_truth<Label: Key + Copy + Owned>(needed: Int, parts: [Answer<Label>
 // Whether a part with this truth passes its reasons on to a whole that came out as `whole`.
 fn Truth.accounts_for(self, whole: Truth) -> Bool {
   if whole.is_definite() { self == whole } else { not @is_definite() }
+}
+
+// Returns the reasons in the order of the parts that passed them on, which `reasons` may not keep.
+pub fn Answer.reasons_in_order(self) -> List<Fact<Label>> {
+  claim every reason: Fact<Label> { result.has(reason) == @reasons.has(reason) }
+  claim result.size == @reasons.size
+
+  if @put_first.is_empty() { return @reasons.keys() }
+  var listed = Set<Fact<Label>>()
+  @add_reasons_to(edit listed)
+  listed.into_list()
 }
 
 // Returns the labels of the facts that settled a yes or a no. It's empty for any other answer.
@@ -210,13 +257,22 @@ pub fn Answer.conflicting(self) -> List<Label> {
 }
 
 fn Answer.labels_where(self, is_wanted: fn(Truth) -> Bool) -> List<Label> {
-  @reasons.filter_map(reason => if is_wanted(reason.truth) { some(reason.label) } else { none })
+  // Most answers have no log, and this saves copying their reasons.
+  if @put_first.is_empty() {
+    return @reasons.filter_map(reason => reason.label_if(is_wanted))
+  }
+
+  @reasons_in_order().filter_map(reason => reason.label_if(is_wanted))
+}
+
+fn Fact.label_if(self, is_wanted: fn(Truth) -> Bool) -> Label? {
+  if is_wanted(@truth) { some(@label) } else { none }
 }
 
 // Describes the answer in a line, such as "no (adult: no, banned: yes)".
 pub fn Answer.explain<Label: Key + Copy + Owned + Shown>(self) -> Text {
   if @reasons.is_empty() { return @truth.name }
-  reasons = @reasons.map(reason => "{reason.label}: {reason.truth}")
+  reasons = @reasons_in_order().map(reason => "{reason.label}: {reason.truth}")
   "{@truth} ({reasons.join(", ")})"
 }
 

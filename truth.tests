@@ -103,6 +103,13 @@ test "answers are equal whatever order their reasons are in" {
   expect forward == backward and forward.explain() != backward.explain()
 }
 
+test "large answers are equal however they were nested" {
+  many = all(numbered(List.filled(few_reasons + 1, Truth.unknown)))
+  logged = fact(-1, :unknown).and(many)
+  expect logged.put_first.size == 1
+  expect logged == many.and(fact(-1, :unknown)) and logged != many
+}
+
 test "answers differ if their truths or any of their reasons do" {
   adult = fact("adult", :yes)
   others = [
@@ -200,4 +207,31 @@ test "a long list and a long chain keep every reason" {
   labels = List.filled_by(parts.size, at => at)
   expect every_part.to_ask() == labels and some_part.to_ask() == labels
   expect at_least(500, parts).to_ask() == labels
+}
+
+test "a long chain that's nested the other way keeps every reason, in order" {
+  parts = numbered(List.filled(100_000, each(Truth.unknown, :yes)))
+  var every_part = all(numbered([])), some_part = any(numbered([]))
+  for part in reverse parts {
+    every_part = part.and(every_part)
+    some_part = part.or(some_part)
+  }
+
+  labels = List.filled_by(parts.size, at => at)
+  for answer in [every_part, some_part] { expect answer.settled_by() + answer.to_ask() == labels }
+}
+
+test "a long chain can grow at both ends, and mix its connectives" {
+  var so_far = fact(0, :unknown)
+  for label in 1..=50_000 {
+    so_far = fact(-label, :unknown).or(so_far.not()).and(fact(label, :contradictory))
+  }
+
+  expect so_far.to_ask() == List.filled_by(100_001, at => at - 50_000)
+}
+
+test "a long chain that keeps putting the same facts first names each one once" {
+  var so_far = all(numbered([]))
+  for step in reverse 0..100_000 { so_far = fact(step % 20_000, :unknown).and(so_far) }
+  expect so_far.to_ask() == List.filled_by(20_000, at => at)
 }

@@ -92,6 +92,7 @@ fn Model.truth(self) -> Truth {
 fn expect_same(answer: Answer<Int>, model: Model) {
   expect answer.truth == model.truth()
   expect answer.reasons == Set.of(model.reasons)
+  expect answer.reasons_in_order() == model.reasons
   expect answer.settled_by() == model.labels([:yes, :no])
   expect answer.to_ask() == model.labels([:unknown, :contradictory])
   expect answer.missing() == model.labels([:unknown])
@@ -126,4 +127,17 @@ test "a chain that grows at both ends agrees with the model" (links: Links, is_d
   }
 
   expect_same(call.answer(), call.model())
+}
+
+test "putting the same facts first again and again agrees with the model at every step" {
+  size = each(31..=35)
+  start = Call.run(0, size, :unknown)
+  var answer = start.answer(), model = start.model()
+  for step in 0..5 * size {
+    part = Call.run(step * 11 % (size - 1), 2, :unknown)
+    answer = part.answer().and(answer)
+    model = model_at_least(2, [part.model(), model])
+    expect_same(answer, model)
+    expect_same(truth.any([answer]), model)
+  }
 }
