@@ -38,23 +38,47 @@ pub proof fn de_morgan(left: Answer<Int>, right: Answer<Int>) {
 pub fn de_morgan_for_all(parts: [Answer<Int>]) -> Bool {
   claim result
 
-  truth.all(parts).not() == truth.any(negated(parts))
+  left = truth.all(parts).not()
+  right = truth.any(negated(parts))
+  prove left.truth == right.truth
+  prove every reason: Fact<Int> { left.reasons.has(reason) == right.reasons.has(reason) }
+  proof equality_ignores_only_order(left, right)
+  left == right
 }
 
 pub fn de_morgan_for_any(parts: [Answer<Int>]) -> Bool {
   claim result
 
-  truth.any(parts).not() == truth.all(negated(parts))
+  left = truth.any(parts).not()
+  right = truth.all(negated(parts))
+  prove left.truth == right.truth
+  prove every reason: Fact<Int> { left.reasons.has(reason) == right.reasons.has(reason) }
+  proof equality_ignores_only_order(left, right)
+  left == right
 }
 
 // Fewer than 2 of 5 are true exactly when at least 4 of them are false.
 pub fn de_morgan_for_thresholds(needed: Int, parts: [Answer<Int>]) -> Bool {
   claim result
 
-  truth.at_least(needed, parts).not() == truth.at_least(parts.size - needed + 1, negated(parts))
+  left = truth.at_least(needed, parts).not()
+  right = truth.at_least(parts.size - needed + 1, negated(parts))
+  prove left.truth == right.truth
+  prove every reason: Fact<Int> { left.reasons.has(reason) == right.reasons.has(reason) }
+  proof equality_ignores_only_order(left, right)
+  left == right
 }
 
-fn negated(parts: [Answer<Int>]) -> List<Answer<Int>> { parts.map(part => part.not()) }
+fn negated(parts: [Answer<Int>]) -> List<Answer<Int>> {
+  claim result.count(part => part.truth == :yes)
+    == parts.size - parts.count(part => part.truth != :no)
+  claim result.count(part => part.truth != :no)
+    == parts.size - parts.count(part => part.truth == :yes)
+  claim result.any(part => part.truth == :contradictory)
+    == parts.any(part => part.truth == :contradictory)
+
+  parts.map(part => part.not())
+}
 
 pub proof fn pooling_ignores_order_and_repeats(first: Truth, second: Truth, third: Truth) {
   claim first.pool(second) == second.pool(first)

@@ -2,6 +2,8 @@
 
 pub module
 
+import ./laws/order { followed_by }
+
 // What's known of a fact. It's :unknown if nobody has said, and :contradictory if sources disagree.
 pub type Truth = yes | no | unknown | contradictory
 
@@ -97,6 +99,9 @@ pub fn pool<Label: Key + Copy + Owned>(label: Label, reports: [Truth]) -> Answer
 
 // Swaps yes and no. The reasons stay as they were given.
 pub fn Answer.not(take self) -> Answer<Label> {
+  claim result.truth == (old @truth).opposite() and identical(result.reasons, old @reasons)
+  claim result.listing() == (old self).listing()
+
   Answer { truth: @truth.opposite(), reasons: @reasons, put_first: @put_first }
 }
 
@@ -104,17 +109,23 @@ pub fn Answer.not(take self) -> Answer<Label> {
 // takes linear time however it's nested.
 pub fn Answer.and(take self, take other: Answer<Label>) -> Answer<Label> {
   claim result == all([old self, old other])
+  claim result.listing()
+    == followed_by((old self).passed_on(result.truth), (old other).passed_on(result.truth))
 
   truth = both(@truth, other.truth)
+  proof order.distinct_items_are_kept(other.listing())
   if not @truth.accounts_for(truth) { return other }
   if not other.truth.accounts_for(truth) { return self }
 
   if other.is_worth_reusing(@reasons.size) {
-    var put_first = other.put_first
+    proof order.putting_first(other.put_first, other.reasons.keys(), @listing())
+    var reasons = other.reasons, put_first = other.put_first
+    @add_reasons_to(edit reasons)
     put_first.append(@reasons_in_order().reversed())
-    return Answer { truth, reasons: other.reasons.union(@reasons), put_first }
+    return Answer { truth, reasons, put_first }
   }
 
+  proof order.putting_last(@put_first, @reasons.keys(), other.listing())
   var reasons = @reasons
   other.add_reasons_to(edit reasons)
   Answer { truth, reasons, put_first: @put_first }
@@ -135,13 +146,39 @@ fn Answer.add_reasons_to(self, edit listed: Set<Fact<Label>>) {
     listed.has(reason) == ((old listed).has(reason) or @reasons.has(reason))
   }
 
-  for reason in reverse @put_first { listed.add(reason) }
-  listed.add_all(@reasons)
+  claim listed.keys() == followed_by((old listed).keys(), @listing())
+  claim listed.size >= (old listed).size
+
+  spec start = listed.keys()
+  for at, reason in reverse @put_first {
+    invariant listed.keys() == followed_by(start, @put_first[at..].reversed())
+
+    listed.add(reason)
+  }
+
+  prove listed.keys() == followed_by(start, @put_first.reversed())
+  add_in_order(edit listed, @reasons)
+  proof order.adding_in_turn(start, @put_first, @reasons.keys())
+}
+
+fn add_in_order<Label: Key + Copy + Owned>(edit listed: Set<Fact<Label>>, more: Set<Fact<Label>>) {
+  claim listed.keys() == followed_by((old listed).keys(), more.keys())
+  claim every reason: Fact<Label> {
+    listed.has(reason) == ((old listed).has(reason) or more.has(reason))
+  }
+
+  for at in 0..more.size {
+    invariant listed.keys() == followed_by((old listed).keys(), more.keys()[..at])
+
+    listed.add(more.key_at(at))
+  }
 }
 
 // The same as `any` of the two.
 pub fn Answer.or(take self, take other: Answer<Label>) -> Answer<Label> {
   claim result == any([old self, old other])
+  claim result.listing()
+    == followed_by((old self).passed_on(result.truth), (old other).passed_on(result.truth))
 
   @not().and(other.not()).not()
 }
@@ -172,16 +209,15 @@ pub fn at_least<Label: Key + Copy + Owned>(needed: Int, parts: [Answer<Label>]) 
       })
   }
 
-  truth = threshold_truth(needed, parts)
-  var reasons = Set<Fact<Label>>()
-
-  // Outside this range the parts make no difference, so they aren't reasons.
-  if 0 < needed <= parts.size {
-    for part in parts {
-      if part.truth.accounts_for(truth) { part.add_reasons_to(edit reasons) }
-    }
+  claim if 0 < needed <= parts.size {
+    result.listing() == followed_by([], all_passed_on(parts, result.truth))
   }
 
+  truth = threshold_truth(needed, parts)
+
+  // Outside this range the parts make no difference, so they aren't reasons.
+  reasons = if 0 < needed <= parts.size { reasons_for(truth, parts) } else { Set<Fact<Label>>() }
+  proof order.distinct_items_are_kept(reasons.keys())
   Answer { truth, reasons }
 }
 
@@ -189,6 +225,7 @@ pub fn at_least<Label: Key + Copy + Owned>(needed: Int, parts: [Answer<Label>]) 
 pub fn all<Label: Key + Copy + Owned>(parts: [Answer<Label>]) -> Answer<Label> {
   claim (result.truth == :yes) == every part in parts { part.truth == :yes }
   claim (result.truth == :no) == any part in parts { part.truth == :no }
+  claim result.listing() == followed_by([], all_passed_on(parts, result.truth))
 
   at_least(parts.size, parts)
 }
@@ -197,6 +234,7 @@ pub fn all<Label: Key + Copy + Owned>(parts: [Answer<Label>]) -> Answer<Label> {
 pub fn any<Label: Key + Copy + Owned>(parts: [Answer<Label>]) -> Answer<Label> {
   claim (result.truth == :yes) == any part in parts { part.truth == :yes }
   claim (result.truth == :no) == every part in parts { part.truth == :no }
+  claim result.listing() == followed_by([], all_passed_on(parts, result.truth))
 
   at_least(1, parts)
 }
@@ -205,6 +243,33 @@ fn threshold_truth<Label: Key + Copy + Owned>(needed: Int, parts: [Answer<Label>
   if parts.count(part => part.truth == :yes) >= needed { return :yes }
   if parts.count(part => part.truth != :no) < needed { return :no }
   if parts.any(part => part.truth == :contradictory) { :contradictory } else { :unknown }
+}
+
+fn reasons_for<Label: Key + Copy + Owned>(
+  whole: Truth,
+  parts: [Answer<Label>],
+) -> Set<Fact<Label>> {
+  claim every reason: Fact<Label> {
+    result.has(reason)
+      == any part in parts { part.truth.accounts_for(whole) and part.reasons.has(reason) }
+  }
+
+  claim result.keys() == followed_by([], all_passed_on(parts, whole))
+
+  var reasons = Set<Fact<Label>>()
+  for at, part in parts {
+    invariant every reason: Fact<Label> {
+      reasons.has(reason)
+        == any done in parts[..at] { done.truth.accounts_for(whole) and done.reasons.has(reason) }
+    }
+
+    invariant reasons.keys() == followed_by([], all_passed_on(parts[..at], whole))
+
+    proof order.in_two_steps([], all_passed_on(parts[..at], whole), part.passed_on(whole))
+    if part.truth.accounts_for(whole) { part.add_reasons_to(edit reasons) }
+  }
+
+  reasons
 }
 
 // Whether a part with this truth passes its reasons on to a whole that came out as `whole`.
@@ -216,7 +281,10 @@ fn Truth.accounts_for(self, whole: Truth) -> Bool {
 pub fn Answer.reasons_in_order(self) -> List<Fact<Label>> {
   claim every reason: Fact<Label> { result.has(reason) == @reasons.has(reason) }
   claim result.size == @reasons.size
+  claim result == @listing() and result.all_distinct(reason => reason)
 
+  proof order.distinct_items_are_kept(@reasons.keys())
+  proof order.adding_in_turn([], @put_first, @reasons.keys())
   if @put_first.is_empty() { return @reasons.keys() }
   var listed = Set<Fact<Label>>()
   @add_reasons_to(edit listed)
@@ -229,6 +297,8 @@ pub fn Answer.settled_by(self) -> List<Label> {
     result.has(label) == (@cites(label, :yes) or @cites(label, :no))
   }
 
+  claim result == @listed_labels(truth => truth is :yes | :no)
+
   @labels_where(truth => truth.is_definite())
 }
 
@@ -239,12 +309,15 @@ pub fn Answer.to_ask(self) -> List<Label> {
     result.has(label) == (@cites(label, :unknown) or @cites(label, :contradictory))
   }
 
+  claim result == @listed_labels(truth => truth is :unknown | :contradictory)
+
   @labels_where(truth => not truth.is_definite())
 }
 
 // Returns the labels of the unknown facts that are holding the answer up.
 pub fn Answer.missing(self) -> List<Label> {
   claim every label: Label { result.has(label) == @cites(label, :unknown) }
+  claim result == @listed_labels(truth => truth is :unknown)
 
   @labels_where(truth => truth == :unknown)
 }
@@ -252,21 +325,23 @@ pub fn Answer.missing(self) -> List<Label> {
 // Returns the labels of the contradictory facts that are holding the answer up.
 pub fn Answer.conflicting(self) -> List<Label> {
   claim every label: Label { result.has(label) == @cites(label, :contradictory) }
+  claim result == @listed_labels(truth => truth is :contradictory)
 
   @labels_where(truth => truth == :contradictory)
 }
 
 fn Answer.labels_where(self, is_wanted: fn(Truth) -> Bool) -> List<Label> {
-  // Most answers have no log, and this saves copying their reasons.
-  if @put_first.is_empty() {
-    return @reasons.filter_map(reason => reason.label_if(is_wanted))
+  claim result == @listed_labels(is_wanted)
+
+  var labels = List<Label>()
+  for at, reason in take @reasons_in_order() {
+    invariant labels
+      == @listing()[..at].filter(done => is_wanted(done.truth)).map(done => done.label)
+
+    if is_wanted(reason.truth) { labels.push(reason.label) }
   }
 
-  @reasons_in_order().filter_map(reason => reason.label_if(is_wanted))
-}
-
-fn Fact.label_if(self, is_wanted: fn(Truth) -> Bool) -> Label? {
-  if is_wanted(@truth) { some(@label) } else { none }
+  labels
 }
 
 // Describes the answer in a line, such as "no (adult: no, banned: yes)".
@@ -322,4 +397,30 @@ pub spec fn Truth.denies(self) -> Bool { self is :no | :contradictory }
 // Whether the answer gives this fact as a reason.
 pub spec fn Answer.cites(self, label: Label, truth: Truth) -> Bool {
   @reasons.has(Fact { label, truth })
+}
+
+// The reasons, in the order that they're listed.
+pub spec fn Answer.listing(self) -> [Fact<Label>] {
+  opaque
+
+  order.log_then_keys(@put_first, @reasons.keys())
+}
+
+// What this part adds to the listing of a whole that came out as `whole`.
+pub spec fn Answer.passed_on(self, whole: Truth) -> [Fact<Label>] {
+  if @truth.to_bool() == whole.to_bool() { @listing() } else { [] }
+}
+
+pub spec fn all_passed_on<Label: Key + Copy + Owned>(
+  parts: [Answer<Label>],
+  whole: Truth,
+) -> [Fact<Label>] {
+  opaque
+
+  parts.flat_map(part => part.passed_on(whole))
+}
+
+// The labels in the listing whose truths are wanted, in the same order.
+pub spec fn Answer.listed_labels(self, is_wanted: fn(Truth) -> Bool) -> [Label] {
+  @listing().filter(reason => is_wanted(reason.truth)).map(reason => reason.label)
 }

@@ -1,0 +1,81 @@
+// What "in the order of the parts" means, and the lemmas that the claims about it rest on.
+
+// `listed`, followed by each item of `more` that it doesn't have yet.
+pub spec fn followed_by<T: Equal + Exact>(listed: [T], more: [T]) -> [T] {
+  opaque
+
+  claim every item in result { listed.has(item) or more.has(item) }
+  claim every item in listed { result.has(item) }
+  claim every item in more { result.has(item) }
+  claim if listed.all_distinct(item => item) { result.all_distinct(item => item) }
+
+  last = more.last() else return listed
+  before = followed_by(listed, more[..more.size - 1])
+  if before.has(last) { before } else { before + [last] }
+}
+
+pub proof fn in_two_steps<T: Equal + Exact>(listed: [T], first: [T], second: [T]) {
+  claim followed_by(listed, first + second) == followed_by(followed_by(listed, first), second)
+
+  if not second.is_empty() { in_two_steps(listed, first, second[..second.size - 1]) }
+}
+
+proof fn regroup<T: Equal + Exact>(listed: [T], first: [T], second: [T]) {
+  claim followed_by(listed, followed_by(first, second))
+    == followed_by(followed_by(listed, first), second)
+
+  if not second.is_empty() { regroup(listed, first, second[..second.size - 1]) }
+}
+
+proof fn repeats_add_nothing<T: Equal + Exact>(listed: [T], more: [T]) {
+  require every item in more { listed.has(item) }
+
+  claim followed_by(listed, more) == listed
+
+  if not more.is_empty() { repeats_add_nothing(listed, more[..more.size - 1]) }
+}
+
+pub proof fn distinct_items_are_kept<T: Equal + Exact>(items: [T]) {
+  require items.all_distinct(item => item)
+
+  claim followed_by([], items) == items
+
+  if not items.is_empty() { distinct_items_are_kept(items[..items.size - 1]) }
+}
+
+// The order of an answer's reasons, given its log and its Set's keys.
+pub spec fn log_then_keys<T: Equal + Exact>(log: [T], keys: [T]) -> [T] {
+  followed_by(followed_by([], log.reversed()), keys)
+}
+
+// To add an answer's reasons in order, it's enough to add its log and then its keys.
+pub proof fn adding_in_turn<T: Equal + Exact>(listed: [T], log: [T], keys: [T]) {
+  claim followed_by(followed_by(listed, log.reversed()), keys)
+    == followed_by(listed, log_then_keys(log, keys))
+
+  regroup(listed, [], log.reversed())
+  regroup(listed, followed_by([], log.reversed()), keys)
+}
+
+// What's added to the keys is listed last.
+pub proof fn putting_last<T: Equal + Exact>(log: [T], keys: [T], more: [T]) {
+  claim log_then_keys(log, followed_by(keys, more)) == followed_by(log_then_keys(log, keys), more)
+
+  regroup(followed_by([], log.reversed()), keys, more)
+}
+
+// What's added to the log as well is listed first.
+pub proof fn putting_first<T: Equal + Exact>(log: [T], keys: [T], more: [T]) {
+  require more.all_distinct(item => item)
+
+  claim log_then_keys(log + more.reversed(), followed_by(keys, more))
+    == followed_by(more, log_then_keys(log, keys))
+
+  spec front = followed_by(more, log.reversed())
+  prove (log + more.reversed()).reversed() == more + log.reversed()
+  in_two_steps([], more, log.reversed())
+  distinct_items_are_kept(more)
+  regroup(front, keys, more)
+  repeats_add_nothing(followed_by(front, keys), more)
+  adding_in_turn(more, log, keys)
+}
