@@ -4,6 +4,9 @@ pub module
 
 import ./laws/order { followed_by }
 
+// The claims only speak of calls that return, so a panic wouldn't break them.
+must not panic
+
 // What's known of a fact. It's :unknown if nobody has said, and :contradictory if sources disagree.
 pub type Truth = yes | no | unknown | contradictory
 
@@ -20,6 +23,8 @@ pub fn Truth.of(value: Bool?) -> Truth {
 
 // Returns none unless the truth is definite.
 pub fn Truth.to_bool(self) -> Bool? {
+  claim (result == true) == (self == :yes) and (result == false) == (self == :no)
+
   match self {
     :yes => true
     :no => false
@@ -27,7 +32,11 @@ pub fn Truth.to_bool(self) -> Bool? {
   }
 }
 
-pub fn Truth.is_definite(self) -> Bool { self is :yes | :no }
+pub fn Truth.is_definite(self) -> Bool {
+  claim result == (@affirms() != @denies())
+
+  self is :yes | :no
+}
 
 // Combines two reports of one fact. A report of :unknown adds nothing, and no majority outvotes a
 // report that disagrees.
@@ -40,6 +49,8 @@ pub fn Truth.pool(self, other: Truth) -> Truth {
 }
 
 fn Truth.opposite(self) -> Truth {
+  claim result.affirms() == @denies() and result.denies() == @affirms()
+
   match self {
     :yes => :no
     :no => :yes
@@ -274,6 +285,8 @@ fn reasons_for<Label: Key + Copy + Owned>(
 
 // Whether a part with this truth passes its reasons on to a whole that came out as `whole`.
 fn Truth.accounts_for(self, whole: Truth) -> Bool {
+  claim result == (@to_bool() == whole.to_bool())
+
   if whole.is_definite() { self == whole } else { not @is_definite() }
 }
 
