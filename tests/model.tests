@@ -1,8 +1,10 @@
 // Compares the package, as its users see it, with a slow model that keeps its reasons in a list.
-import truth { Answer, Fact, Truth, fact }
+import truth { Answer, Fact, Facts, Truth, fact }
 
 // With so few labels, one often comes up twice, with the same truth or with another.
-type Label = Int where 0 <= it < 6
+const label_count = 6
+
+type Label = Int where 0 <= it < label_count
 type RunStart = Int where 0 <= it <= 200
 type RunSize = Int where 0 <= it <= 100
 
@@ -139,5 +141,36 @@ test "putting the same facts first again and again agrees with the model at ever
     model = model_at_least(2, [part.model(), model])
     expect_same(answer, model)
     expect_same(truth.any([answer]), model)
+  }
+}
+
+data Report { label: Label, known: Truth, resolves: Bool }
+
+fn model_pool(reports: [Truth]) -> Truth {
+  if reports.has(:contradictory) or (reports.has(:yes) and reports.has(:no)) {
+    return :contradictory
+  }
+
+  if reports.has(:yes) { :yes } else if reports.has(:no) { :no } else { :unknown }
+}
+
+test "a Facts and pool both go by all the reports since a fact was resolved" (
+  reports: List<Report>,
+) {
+  var facts = Facts<Text>(), history = List.filled(label_count, List<Truth>())
+  for report in reports {
+    if report.resolves {
+      facts.resolve("{report.label}", report.known)
+      history[report.label] = [report.known]
+    } else {
+      facts.report("{report.label}", report.known)
+      history[report.label].push(report.known)
+    }
+
+    for label, heard in history {
+      expected = fact("{label}", model_pool(heard))
+      expect facts.get("{label}") == expected
+        and truth.pool("{label}", heard.reversed()) == expected
+    }
   }
 }
