@@ -1,0 +1,41 @@
+#!/bin/sh
+# Adds the package to a new project, as README.md says to, and uses it from there.
+set -eu
+
+package=$PWD
+project=$(mktemp -d)
+trap 'rm -rf "$project"' EXIT
+cd "$project"
+stet new . tool empty
+stet add "$package" local/truth
+
+# The README's example prints what its comments say.
+sed -n '/^```stet$/,/^```$/p' "$package/README.md" | grep -v '^```' > src/main.stet
+grep 'Console.print' src/main.stet | sed 's|.*  // ||' > expected.txt
+test -s expected.txt
+stet run src/main.stet > printed.txt
+diff expected.txt printed.txt
+
+# The laws would mean nothing if a user could change an answer's truth or its reasons.
+expect_refused() {
+  cat > src/main.stet <<STET
+import local/truth { fact }
+
+fn main() {
+  var answer = fact("adult", :unknown)
+  $1
+  Console.print(answer.explain())
+}
+STET
+
+  if stet check src/main.stet > refusal.txt 2>&1; then
+    echo "A user could write: $1"
+    exit 1
+  fi
+
+  cat refusal.txt
+  grep -q 'private-field' refusal.txt
+}
+
+expect_refused 'answer.truth = :yes'
+expect_refused 'answer.reasons.clear()'
