@@ -163,6 +163,9 @@ fn Answer.add_reasons_to(self, edit listed: Set<Fact<Label>>) {
   spec start = listed.keys()
   for at, reason in reverse @put_first {
     invariant listed.keys() == followed_by(start, @put_first[at..].reversed())
+    invariant every known: Fact<Label> {
+      @reasons.has(known) or listed.has(known) == (old listed).has(known)
+    }
 
     listed.add(reason)
   }
