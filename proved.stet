@@ -40,7 +40,6 @@ pub fn de_morgan_for_all(parts: [Answer<Int>]) -> Bool {
 
   left = truth.all(parts).not()
   right = truth.any(negated(parts))
-  prove left.truth == right.truth
   prove every reason: Fact<Int> { left.reasons.has(reason) == right.reasons.has(reason) }
   proof equality_ignores_only_order(left, right)
   left == right
@@ -53,7 +52,6 @@ pub fn de_morgan_for_any(parts: [Answer<Int>]) -> Bool {
   right = truth.all(negated(parts))
   prove left.truth == right.truth
   prove every reason: Fact<Int> { left.reasons.has(reason) == right.reasons.has(reason) }
-  proof equality_ignores_only_order(left, right)
   left == right
 }
 
@@ -63,9 +61,7 @@ pub fn de_morgan_for_thresholds(needed: Int, parts: [Answer<Int>]) -> Bool {
 
   left = truth.at_least(needed, parts).not()
   right = truth.at_least(parts.size - needed + 1, negated(parts))
-  prove left.truth == right.truth
   prove every reason: Fact<Int> { left.reasons.has(reason) == right.reasons.has(reason) }
-  proof equality_ignores_only_order(left, right)
   left == right
 }
 

@@ -175,6 +175,7 @@ fn Answer.add_reasons_to(self, edit listed: Set<Fact<Label>>) {
   proof order.adding_in_turn(start, @put_first, @reasons.keys())
 }
 
+// The same as Set.add_all, whose claims don't give the order of the keys that it adds.
 fn add_in_order<Label: Key + Copy + Owned>(edit listed: Set<Fact<Label>>, more: Set<Fact<Label>>) {
   claim listed.keys() == followed_by((old listed).keys(), more.keys())
   claim every reason: Fact<Label> {
@@ -277,6 +278,7 @@ fn reasons_for<Label: Key + Copy + Owned>(
         == any done in parts[..at] { done.truth.accounts_for(whole) and done.reasons.has(reason) }
     }
 
+    // The Set's own order is the right one, so the answer needs no log.
     invariant reasons.keys() == followed_by([], all_passed_on(parts[..at], whole))
 
     proof order.in_two_steps([], all_passed_on(parts[..at], whole), part.passed_on(whole))

@@ -54,14 +54,11 @@ pub proof fn adding_in_turn<T: Equal + Exact>(listed: [T], log: [T], keys: [T]) 
     == followed_by(listed, log_then_keys(log, keys))
 
   regroup(listed, [], log.reversed())
-  regroup(listed, followed_by([], log.reversed()), keys)
 }
 
 // What's added to the keys is listed last.
 pub proof fn putting_last<T: Equal + Exact>(log: [T], keys: [T], more: [T]) {
   claim log_then_keys(log, followed_by(keys, more)) == followed_by(log_then_keys(log, keys), more)
-
-  regroup(followed_by([], log.reversed()), keys, more)
 }
 
 // What's added to the log as well is listed first.
