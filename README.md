@@ -61,9 +61,17 @@ These hold however the calls are nested, where each label has one truth. The law
 - With no contradictory facts there are no contradictory answers, so the same calls serve for three-valued truth.
 - Pooling never hides a disagreement or invents one, whatever order the reports come in.
 
-The proofs are checked for Int labels, and cover calls that don't run out of memory.
+These hold for any answers, even where a label has two truths.
+- `reasons_in_order`, `settled_by`, `to_ask`, `missing` and `conflicting` go in the order of the parts. Each fact is listed once, where it was first passed on.
+- Two answers are `==` exactly when they have the same truth and the same reasons, in any order. So swapping the sides of `and` or `or` gives an equal answer.
+- Two facts that give one label different truths aren't pooled. They combine to the same truth as two facts with different labels would.
+- No call panics.
+
+The proofs are checked for Int labels, and cover calls that don't run out of memory. They say nothing about how long a call takes. No rule is left to a check at run time.
 
 ## What's only tested
 - If no fact is used twice, each one that's asked about could tip the answer. That's compared with two-valued logic, on generated rules.
-- Text and record labels, the wording of `explain`, and the order of labels in a list.
-- A list and a chain of 100,000 facts.
+- The wording of `explain`, and the order of its reasons. That's compared with a slow model in tests/model.tests, which checks the other calls too.
+- Text and record labels.
+- Speed: a list of 100,000 facts, and chains that long which grow on the left, on the right or at both ends, finish within a test's time limit.
+- The example above runs as written in a new project, where changing an answer's truth or reasons doesn't compile.
