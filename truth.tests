@@ -195,6 +195,13 @@ test "an explanation gives each reason with its own truth" {
   expect all(numbered([])).explain() == "yes"
 }
 
+test "a label can't start a new line in an explanation" {
+  label: Text = "lives at 1 Mill Lane\nyes (resident"
+  answer = fact(label, :no)
+  expect answer.explain() == "no (lives at 1 Mill Lane\u{fffd}yes (resident: no)"
+  expect answer.settled_by() == [label]
+}
+
 // This would run out of time if each step copied the reasons so far.
 test "a long list and a long chain keep every reason" {
   parts = numbered(List.filled(100_000, Truth.unknown))
