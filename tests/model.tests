@@ -174,3 +174,16 @@ test "a Facts and pool both go by all the reports since a fact was resolved" (
     }
   }
 }
+
+test "an explanation shows any label on one line, and keeps all that's printable" (
+  chars: List<Char>,
+  known: Truth,
+) {
+  var label = "", shown = ""
+  for char in chars {
+    label.push_char(char)
+    shown.push_char(if char.is_unsafe_to_print() { '\u{fffd}' } else { char })
+  }
+
+  expect fact(label, known).explain() == "{known} ({shown}: {known})"
+}
