@@ -45,7 +45,7 @@ An answer that's neither yes nor no is *held up*. It's contradictory if a contra
 | `to_ask()` | The labels that are holding it up. `missing()` and `conflicting()` give each kind. |
 | `reasons` | Either of those, as a Set of facts that each have a `label` and a `truth`. Don't rely on its order. |
 | `reasons_in_order()` | The same facts as a list. Every list is in the order of the parts that passed its facts on. |
-| `explain()` | A line of text, if the labels can be printed. |
+| `explain()` | A line of text for people to read, if the labels can be printed. A line break or another control character in a label is shown as �. |
 
 Each part is judged by itself. So `a.or(a.not())` is held up until `a` is known, and a rule that uses a fact twice may ask about one that can't matter, as `a.or(a.and(b))` does about `b`.
 
@@ -71,7 +71,7 @@ The proofs are checked for Int labels, and cover calls that don't run out of mem
 
 ## What's only tested
 - If no fact is used twice, each one that's asked about could tip the answer. That's compared with two-valued logic, on generated rules.
-- The wording of `explain`, and the order of its reasons. That's compared with a slow model in tests/model.tests, which checks the other calls too.
+- The wording of `explain`, the order of its reasons, and that it's always one line. That's compared with a slow model in tests/model.tests, which checks the other calls too.
 - Text and record labels.
 - Speed: a list of 100,000 facts, and chains that long which grow on the left, on the right or at both ends, finish within a test's time limit.
 - The example above runs as written in a new project, where changing an answer's truth or reasons doesn't compile.

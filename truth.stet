@@ -2,6 +2,7 @@
 
 pub module
 
+import printf
 import ./laws/order { followed_by }
 
 // The claims only speak of calls that return, so a panic wouldn't break them.
@@ -362,11 +363,12 @@ fn Answer.labels_where(self, is_wanted: fn(Truth) -> Bool) -> List<Label> {
   labels
 }
 
-// Describes the answer in a line, such as "no (adult: no, banned: yes)".
+// Describes the answer in a line, such as "no (adult: no, banned: yes)". A label may hold
+// outside text, so a line break or another control character in one is shown as U+FFFD.
 pub fn Answer.explain<Label: Key + Copy + Owned + Shown>(self) -> Text {
   if @reasons.is_empty() { return @truth.name }
   reasons = @reasons_in_order().map(reason => "{reason.label}: {reason.truth}")
-  "{@truth} ({reasons.join(", ")})"
+  printf.replace_control_chars("{@truth} ({reasons.join(", ")})")
 }
 
 // What's been reported so far, pooled by label. Answers that are built from one Facts agree on the
