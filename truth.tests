@@ -242,3 +242,9 @@ test "a long chain that keeps putting the same facts first names each one once" 
   for step in reverse 0..100_000 { so_far = fact(step % 20_000, :unknown).and(so_far) }
   expect so_far.to_ask() == List.filled_by(20_000, at => at)
 }
+
+test "a long chain of all keeps every reason" {
+  var so_far = all(numbered([]))
+  for label in 0..100_000 { so_far = all([so_far, fact(label, :unknown)]) }
+  expect so_far.to_ask() == List.filled_by(100_000, at => at)
+}
