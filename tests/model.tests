@@ -108,7 +108,8 @@ test "nested calls give the model's truth, and list its labels in its order" (ca
   expect_same(call.answer(), call.model())
 }
 
-data Link { first: RunStart, size: RunSize, is_disputed: Bool, is_or: Bool, goes_first: Bool }
+type Joint = both | either | all | any | at_least
+data Link { first: RunStart, size: RunSize, is_disputed: Bool, joint: Joint, goes_first: Bool }
 type Links = List<Link> where it.size <= 24
 
 // In a generated Call, most parts disagree and are dropped. Here they all pass their reasons on.
@@ -125,7 +126,13 @@ test "a chain that grows at both ends agrees with the model" (links: Links, is_d
 
     part = Call.run(link.first, max(link.size, 1), known)
     (left, right) = if link.goes_first { (part, call) } else { (call, part) }
-    call = if link.is_or { :either(left, right) } else { :both(left, right) }
+    call = match link.joint {
+      :both => :both(left, right)
+      :either => :either(left, right)
+      :all => :all([left, right])
+      :any => :any([left, right])
+      :at_least => :at_least(2, [left, :fact(1, :no), right])
+    }
   }
 
   expect_same(call.answer(), call.model())
