@@ -5,7 +5,7 @@
 - **Should the reasons be as few as possible?** SPEC.md only asks that they be enough. An answer gives the reasons of every part that agrees with it, so that someone who fails two conditions hears of both, and the order of the parts doesn't matter.
 - **Does "any label type" include floats?** Reasons are kept in a Set, so a label has to be able to be a key. That leaves out floats, Maps and Sets.
 - **Should pooling say which sources disagreed?** Reports of one fact share its label, so an answer names the fact. The caller keeps track of who said what.
-- **Does the Set `reasons` have to be in order too?** A Set only grows at its end, so keeping it in order makes a chain of `part.and(so_far)` take quadratic time. This package only promises the order of lists and of `explain`. The Set's own order can differ once the right side of an `and` or an `or` has more than 32 reasons, and `reasons_in_order()` is there for callers who need it.
+- **Does the Set `reasons` have to be in order too?** A Set only grows at its end, so keeping it in order makes a chain of `part.and(so_far)` take quadratic time. This package only promises the order of lists and of `explain`. The Set's own order can differ once a part other than the first has more than 32 reasons, and `reasons_in_order()` is there for callers who need it.
 
 ## Rules that must always hold
 1. A yes or a no never rests on a fact that's missing or disputed.

@@ -49,7 +49,7 @@ An answer that's neither yes nor no is *held up*. It's contradictory if a contra
 
 Each part is judged by itself. So `a.or(a.not())` is held up until `a` is known, and a rule that uses a fact twice may ask about one that can't matter, as `a.or(a.and(b))` does about `b`.
 
-A chain of `and` and `or` takes linear time, whichever side it grows on, as long as you don't keep the earlier answers. `all`, `any` and `at_least` copy their parts' reasons, so give them a long list in one call, and don't build a chain of `all([so_far, part])`.
+A chain of calls takes linear time, whichever side it grows on, as long as you don't keep the earlier answers. Each call takes its parts, so an answer or a list that you use again is copied.
 
 ## What's proved
 These hold however the calls are nested, where each label has one truth. The laws are in proved.stet, and each call's own claims are in truth.stet.
@@ -73,5 +73,5 @@ The proofs are checked for Int labels, and cover calls that don't run out of mem
 - If no fact is used twice, each one that's asked about could tip the answer. That's compared with two-valued logic, on generated rules.
 - The wording of `explain`, the order of its reasons, and that it's always one line. That's compared with a slow model in tests/model.tests, which checks the other calls too.
 - Text and record labels.
-- Speed: a list of 100,000 facts, and chains that long which grow on the left, on the right or at both ends, finish within a test's time limit.
+- Speed: a list of 100,000 facts, and chains of 50,000 calls of each kind, which grow on the left, on the right or at both ends, finish within a test's time limit.
 - The example above runs as written in a new project, where changing an answer's truth or reasons doesn't compile.

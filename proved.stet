@@ -10,6 +10,10 @@ pub proof fn equality_ignores_only_order(left: Answer<Int>, right: Answer<Int>) 
       and every reason: Fact<Int> { left.reasons.has(reason) == right.reasons.has(reason) })
 }
 
+pub proof fn and_is_all_of_two(left: Answer<Int>, right: Answer<Int>) {
+  claim left.and(right) == truth.all([left, right])
+}
+
 pub proof fn sides_can_be_swapped(left: Answer<Int>, right: Answer<Int>) {
   claim left.and(right) == right.and(left)
   claim left.or(right) == right.or(left)

@@ -120,7 +120,12 @@ pub fn Answer.not(take self) -> Answer<Label> {
 // The same as `all` of the two. It adds to the larger side's reasons in place, so that a long chain
 // takes linear time however it's nested.
 pub fn Answer.and(take self, take other: Answer<Label>) -> Answer<Label> {
-  claim result == all([old self, old other])
+  claim result.truth == both(old @truth, old other.truth)
+  claim every reason: Fact<Label> {
+    result.reasons.has(reason)
+      == ((old self).gives(reason, result.truth) or (old other).gives(reason, result.truth))
+  }
+
   claim result.listing()
     == followed_by((old self).passed_on(result.truth), (old other).passed_on(result.truth))
 
@@ -212,7 +217,10 @@ table both(left: Truth, right: Truth) -> Truth {
 
 // Yes if at least `needed` of the parts are yes, and no if too many are no for that ever to happen.
 // Otherwise it's held up by the parts that aren't definite, and is contradictory if one of them is.
-pub fn at_least<Label: Key + Copy + Owned>(needed: Int, parts: [Answer<Label>]) -> Answer<Label> {
+pub fn at_least<Label: Key + Copy + Owned>(
+  needed: Int,
+  take parts: List<Answer<Label>>,
+) -> Answer<Label> {
   claim (result.truth == :yes) == (parts.count(part => part.truth == :yes) >= needed)
   claim (result.truth == :no) == (parts.count(part => part.truth != :no) < needed)
   claim result.truth.is_definite()
@@ -232,13 +240,15 @@ pub fn at_least<Label: Key + Copy + Owned>(needed: Int, parts: [Answer<Label>]) 
   truth = threshold_truth(needed, parts)
 
   // Outside this range the parts make no difference, so they aren't reasons.
-  reasons = if 0 < needed <= parts.size { reasons_for(truth, parts) } else { Set<Fact<Label>>() }
-  proof order.distinct_items_are_kept(reasons.keys())
-  Answer { truth, reasons }
+  if 0 < needed <= parts.size {
+    join_agreeing(parts, truth)
+  } else {
+    Answer { truth, reasons: Set() }
+  }
 }
 
 // Yes if every part is yes, as when there are none, and no if some part is no.
-pub fn all<Label: Key + Copy + Owned>(parts: [Answer<Label>]) -> Answer<Label> {
+pub fn all<Label: Key + Copy + Owned>(take parts: List<Answer<Label>>) -> Answer<Label> {
   claim (result.truth == :yes) == every part in parts { part.truth == :yes }
   claim (result.truth == :no) == any part in parts { part.truth == :no }
   claim result.listing() == followed_by([], all_passed_on(parts, result.truth))
@@ -247,7 +257,7 @@ pub fn all<Label: Key + Copy + Owned>(parts: [Answer<Label>]) -> Answer<Label> {
 }
 
 // Yes if some part is yes, and no if every part is no, as when there are none.
-pub fn any<Label: Key + Copy + Owned>(parts: [Answer<Label>]) -> Answer<Label> {
+pub fn any<Label: Key + Copy + Owned>(take parts: List<Answer<Label>>) -> Answer<Label> {
   claim (result.truth == :yes) == any part in parts { part.truth == :yes }
   claim (result.truth == :no) == every part in parts { part.truth == :no }
   claim result.listing() == followed_by([], all_passed_on(parts, result.truth))
@@ -261,32 +271,43 @@ fn threshold_truth<Label: Key + Copy + Owned>(needed: Int, parts: [Answer<Label>
   if parts.any(part => part.truth == :contradictory) { :contradictory } else { :unknown }
 }
 
-fn reasons_for<Label: Key + Copy + Owned>(
+// Joins the parts that account for `whole`. `and` drops none of those, and its truth comes to
+// `whole`, since they're all yes, all no or all held up.
+fn join_agreeing<Label: Key + Copy + Owned>(
+  take parts: List<Answer<Label>>,
   whole: Truth,
-  parts: [Answer<Label>],
-) -> Set<Fact<Label>> {
-  claim every reason: Fact<Label> {
-    result.has(reason)
-      == any part in parts { part.truth.accounts_for(whole) and part.reasons.has(reason) }
+) -> Answer<Label> {
+  proved require any part in parts { part.truth == whole }
+  proved require if whole == :unknown {
+    every part in parts { part.truth != :contradictory }
   }
 
-  claim result.keys() == followed_by([], all_passed_on(parts, whole))
+  claim result.truth == whole
+  claim every reason: Fact<Label> {
+    result.reasons.has(reason) == any part in parts { part.gives(reason, whole) }
+  }
 
-  var reasons = Set<Fact<Label>>()
-  for at, part in parts {
+  claim result.listing() == followed_by([], all_passed_on(parts, whole))
+
+  var joined = Answer { truth: :yes, reasons: Set<Fact<Label>>() }
+  for at, part in take parts {
+    spec done = (old parts)[..at]
+
+    invariant joined.truth.accounts_for(whole)
+      or (joined.truth == :yes and joined.reasons.is_empty())
+    invariant if any earlier in done { earlier.truth == whole } { joined.truth == whole }
+    invariant if whole == :unknown { joined.truth != :contradictory }
     invariant every reason: Fact<Label> {
-      reasons.has(reason)
-        == any done in parts[..at] { done.truth.accounts_for(whole) and done.reasons.has(reason) }
+      joined.reasons.has(reason) == any earlier in done { earlier.gives(reason, whole) }
     }
 
-    // The Set's own order is the right one, so the answer needs no log.
-    invariant reasons.keys() == followed_by([], all_passed_on(parts[..at], whole))
+    invariant joined.listing() == followed_by([], all_passed_on(done, whole))
 
-    proof order.in_two_steps([], all_passed_on(parts[..at], whole), part.passed_on(whole))
-    if part.truth.accounts_for(whole) { part.add_reasons_to(edit reasons) }
+    proof order.in_two_steps([], all_passed_on(done, whole), part.passed_on(whole))
+    if part.truth.accounts_for(whole) { joined = joined.and(part) }
   }
 
-  reasons
+  joined
 }
 
 // Whether a part with this truth passes its reasons on to a whole that came out as `whole`.
@@ -424,6 +445,11 @@ pub spec fn Answer.listing(self) -> [Fact<Label>] {
   opaque
 
   order.log_then_keys(@put_first, @reasons.keys())
+}
+
+// Whether this part gives the reason to a whole that came out as `whole`.
+pub spec fn Answer.gives(self, reason: Fact<Label>, whole: Truth) -> Bool {
+  @truth.to_bool() == whole.to_bool() and @reasons.has(reason)
 }
 
 // What this part adds to the listing of a whole that came out as `whole`.
