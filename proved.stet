@@ -45,7 +45,6 @@ pub fn de_morgan_for_all(parts: [Answer<Int>]) -> Bool {
   left = truth.all(parts).not()
   right = truth.any(negated(parts))
   prove every reason: Fact<Int> { left.reasons.has(reason) == right.reasons.has(reason) }
-  proof equality_ignores_only_order(left, right)
   left == right
 }
 
