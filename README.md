@@ -24,7 +24,7 @@ fn main() {
 The demo follows an application as its reports arrive. Run it with `stet run demo/main.stet`.
 
 ## Calls
-A label can be of any type that can be a Map's key and owns its data, such as Text, Int, or your own variant or record. If a rule uses a label twice, give it the same truth both times, as a `Facts` does for you.
+A label can be of any type that can be a Map's key and owns its data, such as Text, Int, or your own variant or record. If a rule uses a label twice, give it the same truth both times. A `Facts` does that for you, as long as you get all of a rule's facts again after each report.
 
 | To get an answer | It gives |
 |-|-|
@@ -67,7 +67,7 @@ These hold for any answers, even where a label has two truths.
 - Two facts that give one label different truths aren't pooled. They combine to the same truth as two facts with different labels would.
 - No call panics.
 
-The proofs are checked for Int labels, and cover calls that don't run out of memory. They say nothing about how long a call takes. No rule is left to a check at run time.
+The proofs are checked for Int labels, and cover calls that don't run out of memory. A label of a recursive type can also run out of stack as it's hashed, compared or printed, if it's nested very deeply. They say nothing about how long a call takes. No rule is left to a check at run time.
 
 ## What's only tested
 - If no fact is used twice, each one that's asked about could tip the answer. That's compared with two-valued logic, on generated rules.

@@ -392,8 +392,8 @@ pub fn Answer.explain<Label: Key + Copy + Owned + Shown>(self) -> Text {
   printf.replace_control_chars("{@truth} ({reasons.join(", ")})")
 }
 
-// What's been reported so far, pooled by label. Answers that are built from one Facts agree on the
-// truth of each label, and every fact starts as unknown.
+// What's been reported so far, pooled by label. Every fact starts as unknown. Answers that are
+// built from one Facts agree on the truth of each label, unless it was changed between them.
 pub type Facts<Label: Key + Copy + Owned> { truths: Map<Label, Truth> }
 
 pub fn Facts.new() -> Facts<Label> {
