@@ -2,7 +2,10 @@
 
 pub module
 
+part rule
+
 import printf
+import ./formula { Formula }
 import ./laws/order { followed_by }
 
 // The claims only speak of calls that return, so a panic wouldn't break them.

@@ -1,0 +1,22 @@
+// The tree that a Rule keeps. It can be deeper than the stack, so no code recurses over it.
+
+// Parts are Frozen, so that using a formula inside another doesn't copy it.
+pub type Formula<Label: Key + Copy + Owned> =
+  | mention(Label)
+  | negation(Frozen<Formula<Label>>)
+  | at_least(Int, Frozen<List<Formula<Label>>>)
+
+// Returns the label of every mention, from left to right.
+pub fn Formula.mentions(self) -> List<Label> {
+  var labels = List<Label>()
+  var pending: List<Formula<Label>> = [self]
+  while pending.pop() is some(formula) {
+    match formula {
+      :mention(label) => labels.push(label)
+      :negation(part) => pending.push(part.value)
+      :at_least(_, parts) => pending.append(parts.reversed())
+    }
+  }
+
+  labels
+}
