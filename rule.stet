@@ -23,3 +23,18 @@ pub fn Rule.at_least(needed: Int, parts: [Rule<Label>]) -> Rule<Label> {
 
 // Returns each label once, in order of first mention.
 pub fn Rule.labels(self) -> List<Label> { Set.of(@formula.mentions()).into_list() }
+
+// Returns the answer that the rule gives on the facts reported so far.
+pub fn Rule.judge(self, facts: Facts<Label>) -> Answer<Label> {
+  layout = Layout.of(@formula)
+  known = layout.labels.map(label => facts.truth_of(label).to_bool())
+  verdicts = layout.verdicts(known)
+  facts.answer(verdicts[0], layout.cited(verdicts).map(number => layout.labels.key_at(number)))
+}
+
+// Returns an answer whose reasons are the facts with these labels. With no verdict, it's held up.
+fn Facts.answer(self, verdict: Bool?, labels: [Label]) -> Answer<Label> {
+  reasons = Set.of(labels.map(label => Fact { label, truth: @truth_of(label) }))
+  is_disputed = reasons.any(reason => reason.truth == :contradictory)
+  Answer { truth: if is_disputed { :contradictory } else { Truth.of(verdict) }, reasons }
+}

@@ -7,6 +7,7 @@ part rule
 import printf
 import ./formula { Formula }
 import ./laws/order { followed_by }
+import ./layout { Layout }
 
 // The claims only speak of calls that return, so a panic wouldn't break them.
 must not panic

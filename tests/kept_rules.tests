@@ -1,5 +1,5 @@
 // Examples of kept rules, as their users see them.
-import truth { Rule }
+import truth { Facts, Rule }
 
 fn is_so(label: Str) -> Rule<Text> { Rule<Text>.of(label) }
 
@@ -19,4 +19,31 @@ test "a rule can be used inside others, and stays as it was" {
   expect Rule.any([is_so("c"), inner, inner.not()]).labels() == ["c", "a", "b"]
   expect inner.and(is_so("d")).labels() == ["a", "b", "d"]
   expect inner.labels() == ["a", "b"]
+}
+
+test "one kept rule follows the facts as they're reported" {
+  rule = low_income_resident()
+  var facts = Facts<Text>()
+  expect rule.judge(facts).explain()
+    == "unknown (resident: unknown, married: unknown, joint_low: unknown, own_low: unknown)"
+
+  facts.report("resident", :no)
+  expect rule.judge(facts).explain() == "no (resident: no)"
+}
+
+test "a chain of 50,000 labels asks only about the last, whichever side it grew on" {
+  length = 50_000
+  grows_on_left = each(true, false)
+  var rule = Rule.of(if grows_on_left { length - 1 } else { 0 }), facts = Facts<Int>()
+  for step in 1..length {
+    rule = if grows_on_left {
+      Rule.of(length - 1 - step).and(rule)
+    } else {
+      rule.and(Rule.of(step))
+    }
+  }
+
+  for label in 0..length - 1 { facts.report(label, :yes) }
+  expect rule.labels() == List.filled_by(length, label => label)
+  expect rule.judge(facts).explain() == "unknown (49999: unknown)"
 }

@@ -1,0 +1,74 @@
+// A formula laid out in a list, so that it can be worked out many times, quickly and in loops.
+//
+// Labels go by number here. `known` has what's known of each label, and `verdicts` of each node.
+// In both, none means that it's open.
+import ./formula { Formula }
+
+type Node =
+  | mention(Size)              // A label's number.
+  | negation(Size)             // The position of its part.
+  | at_least(Int, Size, Size)  // How many are needed, and the range of its parts' positions.
+
+// The whole formula is the first node, and every node comes before its parts.
+pub type Layout<Label: Key + Copy + Owned> { pub readonly labels: Set<Label>, nodes: List<Node> }
+
+pub fn Layout.of(whole: Formula<Label>) -> Layout<Label> {
+  var labels = Set<Label>(), nodes = List<Node>()
+  var formulas: List<Formula<Label>> = [whole]
+  while nodes.size < formulas.size {
+    match formulas[nodes.size] {
+      :mention(label) => {
+        labels.add(label)
+        nodes.push(:mention(labels.position(label) else panic("the label was just added")))
+      }
+      :negation(part) => {
+        nodes.push(:negation(formulas.size))
+        formulas.push(part.value)
+      }
+      :at_least(needed, parts) => {
+        nodes.push(:at_least(needed, formulas.size, formulas.size + parts.size))
+        formulas.extend(parts.value)
+      }
+    }
+  }
+
+  Layout { labels, nodes }
+}
+
+// Works out each node from its own parts alone, as the calls on answers do.
+pub fn Layout.verdicts(self, known: [Bool?]) -> List<Bool?> {
+  var verdicts = List<Bool?>.filled(@nodes.size, none)
+  for at, node in reverse @nodes {
+    verdicts[at] = match node {
+      :mention(label) => known[label]
+      :negation(part) => verdicts[part].map(holds => not holds)
+      :at_least(needed, first, end) => threshold_verdict(needed, verdicts[first..end])
+    }
+  }
+
+  verdicts
+}
+
+fn threshold_verdict(needed: Int, parts: [Bool?]) -> Bool? {
+  if parts.count(part => part == true) >= needed { return true }
+  if parts.count(part => part != false) < needed { false } else { none }
+}
+
+// Returns the label of each mention that's passed on to the whole as a reason, from left to right.
+pub fn Layout.cited(self, verdicts: [Bool?]) -> List<Size> {
+  var cited = List<Size>()
+  var pending: List<Size> = [0]
+  while pending.pop() is some(at) {
+    match @nodes[at] {
+      :mention(label) => cited.push(label)
+      :negation(part) => pending.push(part)
+      :at_least(needed, first, end) => if 0 < needed <= end - first {
+        for part in reverse first..end {
+          if verdicts[part] == verdicts[at] { pending.push(part) }
+        }
+      }
+    }
+  }
+
+  cited
+}
