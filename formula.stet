@@ -20,3 +20,13 @@ pub fn Formula.mentions(self) -> List<Label> {
 
   labels
 }
+
+// Returns the labels that are mentioned more than once.
+pub fn Formula.repeated_labels(self) -> Set<Label> {
+  var seen = Set<Label>(), repeated = Set<Label>()
+  for label in @mentions() {
+    if not seen.add(label) { repeated.add(label) }
+  }
+
+  repeated
+}

@@ -35,6 +35,17 @@ pub fn Layout.of(whole: Formula<Label>) -> Layout<Label> {
   Layout { labels, nodes }
 }
 
+pub fn Layout.label(self, number: Size) -> Label { @labels.key_at(number) }
+
+pub fn Layout.labels_where(self, is_wanted: [Bool]) -> Set<Label> {
+  var wanted = Set<Label>()
+  for number in 0..@labels.size {
+    if is_wanted[number] { wanted.add(@label(number)) }
+  }
+
+  wanted
+}
+
 // Works out each node from its own parts alone, as the calls on answers do.
 pub fn Layout.verdicts(self, known: [Bool?]) -> List<Bool?> {
   var verdicts = List<Bool?>.filled(@nodes.size, none)

@@ -24,12 +24,25 @@ pub fn Rule.at_least(needed: Int, parts: [Rule<Label>]) -> Rule<Label> {
 // Returns each label once, in order of first mention.
 pub fn Rule.labels(self) -> List<Label> { Set.of(@formula.mentions()).into_list() }
 
-// Returns the answer that the rule gives on the facts reported so far.
+// Whether at most 12 labels are mentioned more than once. If not, each part is judged by itself.
+pub fn Rule.is_judged_whole(self) -> Bool { @formula.repeated_labels().size <= max_repeated_labels }
+
+// Returns the answer that the rule gives on the facts reported so far. If it's judged as a whole,
+// that's yes or no exactly when every way of filling in the open facts agrees.
 pub fn Rule.judge(self, facts: Facts<Label>) -> Answer<Label> {
   layout = Layout.of(@formula)
   known = layout.labels.map(label => facts.truth_of(label).to_bool())
   verdicts = layout.verdicts(known)
-  facts.answer(verdicts[0], layout.cited(verdicts).map(number => layout.labels.key_at(number)))
+  cited = layout.cited(verdicts).map(number => layout.label(number))
+  if verdicts[0] is not none or not @is_judged_whole() { return facts.answer(verdicts[0], cited) }
+
+  ways = Fillings.of(layout, known, @formula.repeated_labels())
+  if ways.agreed(layout) is some(verdict) {
+    reasons = ways.reasons(layout)
+    return facts.answer(verdict, @formula.mentions().filter(label => reasons.has(label)))
+  }
+
+  facts.answer(none, cited)
 }
 
 // Returns an answer whose reasons are the facts with these labels. With no verdict, it's held up.

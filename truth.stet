@@ -5,6 +5,7 @@ pub module
 part rule
 
 import printf
+import ./fillings { Fillings, max_repeated_labels }
 import ./formula { Formula }
 import ./laws/order { followed_by }
 import ./layout { Layout }

@@ -1,7 +1,17 @@
 // Examples of kept rules, as their users see them.
-import truth { Facts, Rule }
+import truth { Facts, Rule, Truth, fact }
 
 fn is_so(label: Str) -> Rule<Text> { Rule<Text>.of(label) }
+
+fn given(reports: [(Str, Truth)]) -> Facts<Text> {
+  var facts = Facts<Text>()
+  for (label, known) in reports { facts.report(label, known) }
+  facts
+}
+
+fn numbered(prefix: Str, first: Int, last: Int) -> List<Text> {
+  List.filled_by(last - first + 1, at => "{prefix}{first + at}")
+}
 
 fn low_income_resident() -> Rule<Text> {
   married = is_so("married")
@@ -27,8 +37,65 @@ test "one kept rule follows the facts as they're reported" {
   expect rule.judge(facts).explain()
     == "unknown (resident: unknown, married: unknown, joint_low: unknown, own_low: unknown)"
 
-  facts.report("resident", :no)
-  expect rule.judge(facts).explain() == "no (resident: no)"
+  for label in ["resident", "joint_low", "own_low"] { facts.report(label, :yes) }
+  expect rule.judge(facts).explain() == "yes (resident: yes, joint_low: yes, own_low: yes)"
+
+  married = facts.get("married")
+  is_low = married.and(facts.get("joint_low")).or(married.not().and(facts.get("own_low")))
+  expect facts.get("resident").and(is_low).explain() == "unknown (married: unknown)"
+
+  facts.report("married", :yes)
+  facts.report("married", :no)
+  expect rule.judge(facts).explain() == "yes (resident: yes, joint_low: yes, own_low: yes)"
+
+  facts.resolve("own_low", :no)
+  expect rule.judge(facts).explain() == "contradictory (married: contradictory)"
+}
+
+test "a rule that no facts could change has reasons only when its parts settle it" {
+  a = is_so("a")
+  expect a.or(a.not()).judge(given([])).explain() == "yes"
+  expect a.or(a.not()).judge(given([("a", :yes)])).explain() == "yes (a: yes)"
+  expect a.and(a.not()).judge(given([("a", :contradictory)])).explain() == "no"
+}
+
+test "a judged answer combines like any other, and gives way to one that its parts settle" {
+  m = is_so("m")
+  rule = Rule.any([m.and(is_so("j")), m.not().and(is_so("o")), is_so("u").and(is_so("k"))])
+  var facts = given([("j", :yes), ("o", :yes), ("k", :yes)])
+  expect rule.judge(facts).explain() == "yes (j: yes, o: yes)"
+  expect rule.judge(facts).and(fact("z", :unknown)).explain() == "unknown (z: unknown)"
+
+  facts.report("u", :yes)
+  expect rule.judge(facts).explain() == "yes (u: yes, k: yes)"
+}
+
+fn each_or_its_opposite(count: Int) -> Rule<Text> {
+  Rule.all(numbered("x", 1, count).map(label => is_so(label).or(is_so(label).not())))
+}
+
+test "a rule with 12 repeated labels is judged as a whole" {
+  rule = each_or_its_opposite(12)
+  expect rule.is_judged_whole() and rule.judge(given([])).explain() == "yes"
+}
+
+test "a rule with 13 repeated labels isn't, however few of them are open" {
+  rule = each_or_its_opposite(13)
+  expect not rule.is_judged_whole()
+
+  known_count = each(0, 1, 12)
+  facts = given(numbered("x", 1, known_count).map(label => (label[..], Truth.yes)))
+  answer = rule.judge(facts)
+  expect answer.truth == :unknown and answer.to_ask() == numbered("x", known_count + 1, 13)
+}
+
+test "every mention counts toward the limit" {
+  twelve = each_or_its_opposite(12)
+  expect Rule.all([twelve, twelve, is_so("y")]).is_judged_whole()
+  expect not twelve.and(Rule.at_least(0, [is_so("y"), is_so("y")])).is_judged_whole()
+
+  once_each = Rule.all(numbered("x", 1, 13).map(label => is_so(label)))
+  expect once_each.is_judged_whole() and not once_each.or(once_each).is_judged_whole()
 }
 
 test "a chain of 50,000 labels asks only about the last, whichever side it grew on" {

@@ -1,5 +1,5 @@
-// Compares kept rules with a slow model, which makes the calls on answers.
-import truth { Answer, Facts, Rule, Truth }
+// Compares kept rules with a slow model, which makes the calls on answers, and tries every filling.
+import truth { Answer, Fact, Facts, Rule, Truth }
 
 // With so few labels, most rules repeat some and mention others once.
 const label_count = 7
@@ -65,11 +65,52 @@ fn facts_of(truths: [Truth]) -> Facts<Int> {
   facts
 }
 
-test "a rule gives the same answer as the calls on answers" (
+// Returns every way to make the chosen labels yes or no, where they're open.
+fn fillings(truths: [Truth], chosen: [Int]) -> List<List<Truth>> {
+  var filled: List<List<Truth>> = [copy truths]
+  for label in chosen {
+    if truths[label].is_definite() { continue }
+    filled = filled.flat_map(way => [resolved(way, label, :yes), resolved(way, label, :no)])
+  }
+
+  filled
+}
+
+fn resolved(take truths: List<Truth>, label: Int, known: Truth) -> List<Truth> {
+  truths[label] = known
+  truths
+}
+
+data Judged { truth: Truth, reasons: List<Fact<Int>> }
+
+fn Judged.of(answer: Answer<Int>) -> Judged {
+  Judged { truth: answer.truth, reasons: answer.reasons_in_order() }
+}
+
+fn Shape.model(self, truths: [Truth]) -> Judged {
+  plain = @plain_answer(truths)
+  mentions = @mentions()
+  repeated = @labels().filter(label => mentions.count(other => other == label) > 1)
+  if plain.truth.is_definite() or repeated.size > 12 { return Judged.of(plain) }
+
+  outcomes = fillings(truths, @labels()).map(way => @plain_answer(way).truth)
+  if outcomes.all(outcome => outcome == outcomes[0]) {
+    answers = fillings(truths, repeated).map(way => @plain_answer(way))
+    expect answers.all(answer => answer.truth == outcomes[0])
+
+    given = @labels().map(label => Fact { label, truth: truths[label] })
+    reasons = given.filter(reason => answers.any(answer => answer.reasons.has(reason)))
+    return Judged { truth: outcomes[0], reasons }
+  }
+
+  Judged.of(plain)
+}
+
+test "a judged rule gives the model's truth, and its reasons in the model's order" (
   shape: Shape,
   truths: [Truth; label_count],
 ) {
   rule = shape.rule()
   expect rule.labels() == shape.labels()
-  expect rule.judge(facts_of(truths)).explain() == shape.plain_answer(truths).explain()
+  expect Judged.of(rule.judge(facts_of(truths))) == shape.model(truths)
 }

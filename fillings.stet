@@ -1,0 +1,53 @@
+// Judges a formula as a whole, by trying every way to fill its open repeated labels. That leaves no
+// open label that's mentioned twice, and then it's exact to judge each part by itself.
+import ./layout { Layout }
+
+// Each repeated label doubles the work.
+pub const max_repeated_labels = 12
+
+// Filling number n makes `labels[at]` yes if n has bit `at`, and no otherwise.
+pub type Fillings { known: List<Bool?>, labels: List<Size> }
+
+pub fn Fillings.of<Label: Key + Copy + Owned>(
+  layout: Layout<Label>,
+  take known: List<Bool?>,
+  repeated: Set<Label>,
+) -> Fillings {
+  var labels = List<Size>()
+  for label, verdict in known {
+    if verdict is none and repeated.has(layout.label(label)) { labels.push(label) }
+  }
+
+  Fillings { known, labels }
+}
+
+fn Fillings.count(self) -> Int { 1 << @labels.size }
+
+// Returns what's known of each label under one filling.
+fn Fillings.filled(self, number: Int) -> List<Bool?> {
+  var filled = @known
+  for at, label in @labels { filled[label] = (number >> at) & 1 == 1 }
+  filled
+}
+
+// Returns the yes or the no that every filling gives, if there is one.
+pub fn Fillings.agreed<Label: Key + Copy + Owned>(self, layout: Layout<Label>) -> Bool? {
+  first = try layout.verdicts(@filled(0))[0]
+  for number in 1..@count() {
+    if layout.verdicts(@filled(number))[0] != first { return none }
+  }
+
+  first
+}
+
+// Returns the known labels that are cited under some filling.
+pub fn Fillings.reasons<Label: Key + Copy + Owned>(self, layout: Layout<Label>) -> Set<Label> {
+  var is_reason = List.filled(@known.size, false)
+  for number in 0..@count() {
+    for label in layout.cited(layout.verdicts(@filled(number))) {
+      if @known[label] is not none { is_reason[label] = true }
+    }
+  }
+
+  layout.labels_where(is_reason)
+}
