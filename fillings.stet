@@ -51,3 +51,27 @@ pub fn Fillings.reasons<Label: Key + Copy + Owned>(self, layout: Layout<Label>) 
 
   layout.labels_where(is_reason)
 }
+
+// Returns the open labels that can matter: under some filling of the rest, they flip the result.
+pub fn Fillings.worth_asking<Label: Key + Copy + Owned>(self, layout: Layout<Label>) -> Set<Label> {
+  var can_matter = List.filled(@known.size, false)
+  for number in 0..@count() {
+    filled = @filled(number)
+    verdicts = layout.verdicts(filled)
+
+    // A label that's mentioned once can matter if it holds up what this filling leaves.
+    if verdicts[0] is none {
+      for label in layout.cited(verdicts) { can_matter[label] = true }
+    }
+
+    // A repeated label can matter if its no leaves something else to decide than its yes does.
+    for label in @labels {
+      if can_matter[label] or filled[label] == false { continue }
+      var flipped = copy filled
+      flipped[label] = false
+      can_matter[label] = not layout.leaves_the_same(verdicts, layout.verdicts(flipped))
+    }
+  }
+
+  layout.labels_where(can_matter)
+}

@@ -83,3 +83,34 @@ pub fn Layout.cited(self, verdicts: [Bool?]) -> List<Size> {
 
   cited
 }
+
+// Whether two sets of verdicts come to the same, however the labels that they leave open are
+// filled. They have to leave the same labels open, and none that's mentioned twice. Then each open
+// part can go either way whatever the others do, so any difference in what's left to decide can
+// show.
+pub fn Layout.leaves_the_same(self, one: [Bool?], other: [Bool?]) -> Bool {
+  var is_same = List.filled(@nodes.size, false)
+  for at, node in reverse @nodes {
+    is_same[at] = if one[at] is not none or other[at] is not none {
+      one[at] == other[at]
+    } else {
+      match node {
+        :mention(_) => true
+        :negation(part) => is_same[part]
+        :at_least(_, first, end) =>
+          parts_leave_the_same(one[first..end], other[first..end], is_same[first..end])
+      }
+    }
+  }
+
+  is_same[0]
+}
+
+// It doesn't matter which of a threshold's settled parts are yes, but only how many.
+fn parts_leave_the_same(one: [Bool?], other: [Bool?], is_same: [Bool]) -> Bool {
+  for at in 0..one.size {
+    if not is_same[at] and (one[at] is none or other[at] is none) { return false }
+  }
+
+  one.count(part => part == true) == other.count(part => part == true)
+}

@@ -28,7 +28,8 @@ pub fn Rule.labels(self) -> List<Label> { Set.of(@formula.mentions()).into_list(
 pub fn Rule.is_judged_whole(self) -> Bool { @formula.repeated_labels().size <= max_repeated_labels }
 
 // Returns the answer that the rule gives on the facts reported so far. If it's judged as a whole,
-// that's yes or no exactly when every way of filling in the open facts agrees.
+// that's yes or no exactly when every way of filling in the open facts agrees, and otherwise it
+// asks about just those that can matter.
 pub fn Rule.judge(self, facts: Facts<Label>) -> Answer<Label> {
   layout = Layout.of(@formula)
   known = layout.labels.map(label => facts.truth_of(label).to_bool())
@@ -42,7 +43,8 @@ pub fn Rule.judge(self, facts: Facts<Label>) -> Answer<Label> {
     return facts.answer(verdict, @formula.mentions().filter(label => reasons.has(label)))
   }
 
-  facts.answer(none, cited)
+  worth_asking = ways.worth_asking(layout)
+  facts.answer(none, cited.filter(label => worth_asking.has(label)))
 }
 
 // Returns an answer whose reasons are the facts with these labels. With no verdict, it's held up.

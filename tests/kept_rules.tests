@@ -59,6 +59,55 @@ test "a rule that no facts could change has reasons only when its parts settle i
   expect a.and(a.not()).judge(given([("a", :contradictory)])).explain() == "no"
 }
 
+test "a fact that can't matter isn't asked about, and its dispute isn't reported" {
+  all_of = [
+    ["resident", "over65"][..],
+    ["resident", "low", "kids"][..],
+    ["resident", "low", "disabled"][..],
+    ["veteran", "disabled"][..],
+  ]
+
+  facts = given([("low", :yes), ("disabled", :yes), ("kids", :contradictory)])
+  rule = Rule.any(all_of.map(labels => Rule.all(labels.map(label => is_so(label)))))
+  expect rule.judge(facts).explain() == "unknown (resident: unknown, veteran: unknown)"
+
+  plain = truth.any(all_of.map(labels => truth.all(labels.map(label => facts.get(label)))))
+  expect plain.truth == :contradictory
+  expect plain.to_ask() == ["resident", "over65", "kids", "veteran"]
+}
+
+test "a disputed fact that can matter makes the answer contradictory" {
+  rule = is_so("a").or(is_so("a").and(is_so("b")))
+  expect rule.judge(given([("a", :contradictory)])).explain() == "contradictory (a: contradictory)"
+}
+
+test "a fact and its opposite cancel out in a threshold" {
+  rule = Rule.at_least(2, [is_so("a"), is_so("a").not(), is_so("b")])
+  expect rule.judge(given([])).explain() == "unknown (b: unknown)"
+  expect rule.judge(given([("b", :no)])).explain() == "no (b: no)"
+}
+
+test "a fact can matter though the same others hold the rule up whichever way it goes" {
+  rule = Rule.at_least(3, [is_so("a"), is_so("a"), is_so("a").not(), is_so("b"), is_so("c")])
+  expect rule.judge(given([])).to_ask() == ["a", "b", "c"]
+}
+
+test "a held-up rule asks in the order of its open parts, and not of first mention" {
+  rule = Rule.any([is_so("b").and(is_so("barred")), is_so("a"), is_so("b")])
+  expect rule.judge(given([("barred", :no)])).to_ask() == ["a", "b"]
+}
+
+test "a threshold over 200 parts asks about none of the 12 facts that cancel out" {
+  xs = numbered("x", 1, 12).map(label => is_so(label))
+  ys = numbered("y", 1, 176).map(label => is_so(label))
+  rule = Rule.at_least(100, xs + xs.map(x => x.not()) + ys)
+  open = rule.judge(given([]))
+  expect open.truth == :unknown and open.to_ask() == numbered("y", 1, 176)
+
+  met = rule.judge(given(numbered("y", 1, 88).map(label => (label[..], Truth.yes))))
+  expect met.truth == :yes and met.settled_by() == numbered("y", 1, 88)
+}
+
 test "a judged answer combines like any other, and gives way to one that its parts settle" {
   m = is_so("m")
   rule = Rule.any([m.and(is_so("j")), m.not().and(is_so("o")), is_so("u").and(is_so("k"))])

@@ -1,4 +1,5 @@
 // Compares kept rules with a slow model, which makes the calls on answers, and tries every filling.
+import random
 import truth { Answer, Fact, Facts, Rule, Truth }
 
 // With so few labels, most rules repeat some and mention others once.
@@ -103,14 +104,58 @@ fn Shape.model(self, truths: [Truth]) -> Judged {
     return Judged { truth: outcomes[0], reasons }
   }
 
-  Judged.of(plain)
+  reasons = plain.reasons_in_order().filter(reason => @can_matter(truths, reason.label))
+  expect @labels().count(label => @can_matter(truths, label)) == reasons.size
+
+  is_disputed = reasons.any(reason => reason.truth == :contradictory)
+  Judged { truth: if is_disputed { :contradictory } else { :unknown }, reasons }
+}
+
+fn Shape.can_matter(self, truths: [Truth], label: Int) -> Bool {
+  if truths[label].is_definite() { return false }
+  fillings(resolved(truths, label, :yes), @labels())
+    .any(way => @plain_answer(way).truth != @plain_answer(resolved(way, label, :no)).truth)
+}
+
+fn expect_as_modeled(shape: Shape, truths: [Truth]) {
+  rule = shape.rule()
+  expect rule.labels() == shape.labels()
+  expect Judged.of(rule.judge(facts_of(truths))) == shape.model(truths)
 }
 
 test "a judged rule gives the model's truth, and its reasons in the model's order" (
   shape: Shape,
   truths: [Truth; label_count],
 ) {
-  rule = shape.rule()
-  expect rule.labels() == shape.labels()
-  expect Judged.of(rule.judge(facts_of(truths))) == shape.model(truths)
+  expect_as_modeled(shape, truths)
+}
+
+// Most generated Shapes are settled by their parts. These have useful thresholds, and few labels
+// that are repeated, so that it's often a close question which facts can matter.
+fn tangled_shape(edit rng: random.Rng, mentions: Int) -> Shape {
+  var parts = List<Shape>()
+  for at in 0..mentions {
+    parts.push(:fact(if at < label_count { at } else { rng.below(2) }))
+  }
+
+  while parts.size > 1 {
+    rng.shuffle(edit parts)
+    size = 2 + rng.below(min(parts.size - 1, 3))
+    var joined = parts.split_off(parts.size - size)
+    for edit part in joined {
+      if rng.below(2) == 0 { part = :negation(part) }
+    }
+
+    parts.push(:at_least(u8(1 + rng.below(size)), joined))
+  }
+
+  parts[0]
+}
+
+test "so does a tangled rule, most of whose facts are open" (seed: u64) {
+  var rng = random.new(seed)
+  for extra_mentions in 1..=6 {
+    shape = tangled_shape(edit rng, label_count + extra_mentions)
+    expect_as_modeled(shape, List.filled_by(label_count, _ => Truth.all[rng.below(4)]))
+  }
 }
