@@ -37,6 +37,10 @@ pub fn Layout.of(whole: Formula<Label>) -> Layout<Label> {
 
 pub fn Layout.label(self, number: Size) -> Label { @labels.key_at(number) }
 
+pub fn Layout.number(self, label: Label) -> Size {
+  @labels.position(label) else panic("the formula mentions the label")
+}
+
 pub fn Layout.labels_where(self, is_wanted: [Bool]) -> Set<Label> {
   var wanted = Set<Label>()
   for number in 0..@labels.size {

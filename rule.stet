@@ -47,6 +47,40 @@ pub fn Rule.judge(self, facts: Facts<Label>) -> Answer<Label> {
   facts.answer(none, cited.filter(label => worth_asking.has(label)))
 }
 
+// Resolving the fact `label` to `truth` would settle a rule as `outcome`. Both are yes or no.
+pub data Shortcut<Label: Key + Copy + Owned> { label: Label, truth: Truth, outcome: Truth }
+
+// Returns each way that resolving a single open fact would make the judged answer definite. They're
+// in the order of the facts asked about, with yes before no. A settled rule has none.
+pub fn Rule.shortcuts(self, facts: Facts<Label>) -> List<Shortcut<Label>> {
+  layout = Layout.of(@formula)
+  known = layout.labels.map(label => facts.truth_of(label).to_bool())
+  repeated = @formula.repeated_labels()
+  var shortcuts = List<Shortcut<Label>>()
+  for label in @judge(facts).to_ask() {
+    for holds in [true, false] {
+      var supposed = copy known
+      supposed[layout.number(label)] = holds
+      if judged_verdict(layout, supposed, repeated) is some(outcome) {
+        shortcuts.push(Shortcut { label, truth: Truth.of(holds), outcome: Truth.of(outcome) })
+      }
+    }
+  }
+
+  shortcuts
+}
+
+// Returns the yes or the no that `judge` would give, without the work of finding its reasons.
+fn judged_verdict<Label: Key + Copy + Owned>(
+  layout: Layout<Label>,
+  known: [Bool?],
+  repeated: Set<Label>,
+) -> Bool? {
+  verdict = layout.verdicts(known)[0]
+  if verdict is not none or repeated.size > max_repeated_labels { return verdict }
+  Fillings.of(layout, known, repeated).agreed(layout)
+}
+
 // Returns an answer whose reasons are the facts with these labels. With no verdict, it's held up.
 fn Facts.answer(self, verdict: Bool?, labels: [Label]) -> Answer<Label> {
   reasons = Set.of(labels.map(label => Fact { label, truth: @truth_of(label) }))

@@ -13,6 +13,10 @@ fn numbered(prefix: Str, first: Int, last: Int) -> List<Text> {
   List.filled_by(last - first + 1, at => "{prefix}{first + at}")
 }
 
+fn shortcuts(rule: Rule<Text>, facts: Facts<Text>) -> List<Text> {
+  rule.shortcuts(facts).map(found => "{found.label} {found.truth} -> {found.outcome}")
+}
+
 fn low_income_resident() -> Rule<Text> {
   married = is_so("married")
   is_so("resident").and(married.and(is_so("joint_low")).or(married.not().and(is_so("own_low"))))
@@ -36,9 +40,11 @@ test "one kept rule follows the facts as they're reported" {
   var facts = Facts<Text>()
   expect rule.judge(facts).explain()
     == "unknown (resident: unknown, married: unknown, joint_low: unknown, own_low: unknown)"
+  expect shortcuts(rule, facts) == ["resident no -> no"]
 
   for label in ["resident", "joint_low", "own_low"] { facts.report(label, :yes) }
   expect rule.judge(facts).explain() == "yes (resident: yes, joint_low: yes, own_low: yes)"
+  expect shortcuts(rule, facts) == []
 
   married = facts.get("married")
   is_low = married.and(facts.get("joint_low")).or(married.not().and(facts.get("own_low")))
@@ -50,6 +56,7 @@ test "one kept rule follows the facts as they're reported" {
 
   facts.resolve("own_low", :no)
   expect rule.judge(facts).explain() == "contradictory (married: contradictory)"
+  expect shortcuts(rule, facts) == ["married yes -> yes", "married no -> no"]
 }
 
 test "a rule that no facts could change has reasons only when its parts settle it" {
@@ -70,6 +77,7 @@ test "a fact that can't matter isn't asked about, and its dispute isn't reported
   facts = given([("low", :yes), ("disabled", :yes), ("kids", :contradictory)])
   rule = Rule.any(all_of.map(labels => Rule.all(labels.map(label => is_so(label)))))
   expect rule.judge(facts).explain() == "unknown (resident: unknown, veteran: unknown)"
+  expect shortcuts(rule, facts) == ["resident yes -> yes", "veteran yes -> yes"]
 
   plain = truth.any(all_of.map(labels => truth.all(labels.map(label => facts.get(label)))))
   expect plain.truth == :contradictory
@@ -84,6 +92,7 @@ test "a disputed fact that can matter makes the answer contradictory" {
 test "a fact and its opposite cancel out in a threshold" {
   rule = Rule.at_least(2, [is_so("a"), is_so("a").not(), is_so("b")])
   expect rule.judge(given([])).explain() == "unknown (b: unknown)"
+  expect shortcuts(rule, given([])) == ["b yes -> yes", "b no -> no"]
   expect rule.judge(given([("b", :no)])).explain() == "no (b: no)"
 }
 
@@ -136,6 +145,8 @@ test "a rule with 13 repeated labels isn't, however few of them are open" {
   facts = given(numbered("x", 1, known_count).map(label => (label[..], Truth.yes)))
   answer = rule.judge(facts)
   expect answer.truth == :unknown and answer.to_ask() == numbered("x", known_count + 1, 13)
+  expect shortcuts(rule, facts)
+    == if known_count == 12 { ["x13 yes -> yes", "x13 no -> yes"] } else { [] }
 }
 
 test "every mention counts toward the limit" {
@@ -162,4 +173,5 @@ test "a chain of 50,000 labels asks only about the last, whichever side it grew 
   for label in 0..length - 1 { facts.report(label, :yes) }
   expect rule.labels() == List.filled_by(length, label => label)
   expect rule.judge(facts).explain() == "unknown (49999: unknown)"
+  expect rule.shortcuts(facts).map(found => found.outcome) == [:yes, :no]
 }

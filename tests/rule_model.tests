@@ -1,11 +1,12 @@
 // Compares kept rules with a slow model, which makes the calls on answers, and tries every filling.
 import random
-import truth { Answer, Fact, Facts, Rule, Truth }
+import truth { Answer, Fact, Facts, Rule, Shortcut, Truth }
 
 // With so few labels, most rules repeat some and mention others once.
 const label_count = 7
 
 type Label = Int where 0 <= it < label_count
+type PaddingSize = Int where 0 <= it <= 13
 
 type Shape =
   | fact(Label)
@@ -15,9 +16,14 @@ type Shape =
   | all(List<Shape>)
   | any(List<Shape>)
   | at_least(u8, List<Shape>)
+  | padding(PaddingSize)  // `all` of that many other labels, twice over, whose facts are yes.
 
 // Goes one outside the useful range at each end.
 fn threshold(pick: u8, parts: [Shape]) -> Int { Int(pick) % (parts.size + 2) }
+
+fn padding_labels(size: PaddingSize) -> List<Int> {
+  List.filled_by(2 * size, at => label_count + at / 2)
+}
 
 fn Shape.rule(self) -> Rule<Int> {
   match self {
@@ -28,6 +34,7 @@ fn Shape.rule(self) -> Rule<Int> {
     :all(parts) => Rule.all(parts.map(part => part.rule()))
     :any(parts) => Rule.any(parts.map(part => part.rule()))
     :at_least(pick, parts) => Rule.at_least(threshold(pick, parts), parts.map(part => part.rule()))
+    :padding(size) => Rule.all(padding_labels(size).map(label => Rule.of(label)))
   }
 }
 
@@ -42,6 +49,7 @@ fn Shape.plain_answer(self, truths: [Truth]) -> Answer<Int> {
     :any(parts) => truth.any(parts.map(part => part.plain_answer(truths)))
     :at_least(pick, parts) =>
       truth.at_least(threshold(pick, parts), parts.map(part => part.plain_answer(truths)))
+    :padding(size) => truth.all(padding_labels(size).map(label => truth.fact(label, truths[label])))
   }
 }
 
@@ -51,6 +59,7 @@ fn Shape.mentions(self) -> List<Int> {
     :negation(part) => part.mentions()
     :both(left, right) | :either(left, right) => left.mentions() + right.mentions()
     :all(parts) | :any(parts) | :at_least(_, parts) => parts.flat_map(part => part.mentions())
+    :padding(size) => padding_labels(size)
   }
 }
 
@@ -117,13 +126,33 @@ fn Shape.can_matter(self, truths: [Truth], label: Int) -> Bool {
     .any(way => @plain_answer(way).truth != @plain_answer(resolved(way, label, :no)).truth)
 }
 
-fn expect_as_modeled(shape: Shape, truths: [Truth]) {
+// Tries every open fact, and not just those that are asked about.
+fn Shape.model_shortcuts(self, truths: [Truth]) -> List<Shortcut<Int>> {
+  judged = @model(truths)
+  var shortcuts = List<Shortcut<Int>>()
+  if judged.truth.is_definite() { return shortcuts }
+
+  var labels = judged.reasons.map(reason => reason.label)
+  for label in @labels() { labels.push_unique(label) }
+  for label in labels.filter(label => not truths[label].is_definite()) {
+    for known in [Truth.yes, :no] {
+      outcome = @model(resolved(truths, label, known)).truth
+      if outcome.is_definite() { shortcuts.push(Shortcut { label, truth: known, outcome }) }
+    }
+  }
+
+  shortcuts
+}
+
+fn expect_as_modeled(shape: Shape, drawn: [Truth]) {
+  truths = drawn + List.filled(13, Truth.yes)
   rule = shape.rule()
   expect rule.labels() == shape.labels()
   expect Judged.of(rule.judge(facts_of(truths))) == shape.model(truths)
+  expect rule.shortcuts(facts_of(truths)) == shape.model_shortcuts(truths)
 }
 
-test "a judged rule gives the model's truth, and its reasons in the model's order" (
+test "a judged rule gives the model's truth, reasons and shortcuts, in its order" (
   shape: Shape,
   truths: [Truth; label_count],
 ) {
@@ -158,4 +187,11 @@ test "so does a tangled rule, most of whose facts are open" (seed: u64) {
     shape = tangled_shape(edit rng, label_count + extra_mentions)
     expect_as_modeled(shape, List.filled_by(label_count, _ => Truth.all[rng.below(4)]))
   }
+}
+
+test "so does a rule that's close to the limit, on either side" (seed: u64) {
+  var rng = random.new(seed)
+  shape = tangled_shape(edit rng, label_count + 4)
+  truths = List.filled_by(label_count, _ => Truth.all[rng.below(4)])
+  for count in 10..=12 { expect_as_modeled(:both(shape, :padding(count)), truths) }
 }
