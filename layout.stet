@@ -16,7 +16,8 @@ pub fn Layout.of(whole: Formula<Label>) -> Layout<Label> {
   var labels = Set<Label>(), nodes = List<Node>()
   var formulas: List<Formula<Label>> = [whole]
   while nodes.size < formulas.size {
-    match formulas[nodes.size] {
+    formula = copy formulas[nodes.size]
+    match formula {
       :mention(label) => {
         labels.add(label)
         nodes.push(:mention(labels.position(label) else panic("the label was just added")))

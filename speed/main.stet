@@ -1,0 +1,64 @@
+// Times the slowest kinds of rule, and exits with 1 if any takes over a second or is misjudged.
+// test/speed.sh runs it as an optimized build.
+import truth { Facts, Rule, Truth }
+
+// Has 200 mentions. The 12 repeated labels cancel out, so every filling of them has to be compared.
+fn canceling_parts() -> List<Rule<Text>> {
+  xs = List.filled_by(12, at => Rule<Text>.of("x{at}"))
+  xs + xs.map(x => x.not()) + List.filled_by(176, at => Rule<Text>.of("y{at}"))
+}
+
+fn wide_rule() -> Rule<Text> { Rule.at_least(100, canceling_parts()) }
+
+// Has the same mentions as `wide_rule`, joined two at a time.
+fn deep_rule() -> Rule<Text> {
+  parts = canceling_parts()
+  var rule = Rule.at_least(12, parts[..24])
+  for part in parts[24..] { rule = rule.not().or(part.not()).not() }
+  rule
+}
+
+// Adds 100,000 calls that mention nothing new.
+fn wrapped(take rule: Rule<Text>) -> Rule<Text> {
+  for _ in 0..25_000 { rule = Rule.all([Rule.any([rule.not()]).not()]) }
+  rule
+}
+
+// Grows at both ends, and mentions the labels in turn.
+fn chain(length: Int, label_count: Int) -> Rule<Text> {
+  var rule = Rule<Text>.all([])
+  for step in 0..length {
+    part = Rule<Text>.of("y{step % label_count}")
+    rule = if step % 2 == 0 { rule.and(part) } else { part.and(rule) }
+  }
+
+  rule
+}
+
+fn first_ys(count: Int) -> Facts<Text> {
+  var facts = Facts<Text>()
+  for at in 0..count { facts.report("y{at}", :yes) }
+  facts
+}
+
+fn is_quick(name: Str, facts: Facts<Text>, expected: Truth, build: fn() -> Rule<Text>) -> Bool {
+  start = Clock.monotonic()
+  answer = build().judge(facts)
+  taken = Clock.monotonic() - start
+  Console.print("{name}: {answer.truth}, with {answer.reasons.size} reasons, in {taken.ms()} ms")
+  answer.truth == expected and taken <= 1s
+}
+
+fn main() -> u8 {
+  results = [
+    is_quick("wide, held up", first_ys(0), :unknown, wide_rule),
+    is_quick("wide, settled", first_ys(88), :yes, wide_rule),
+    is_quick("deep, held up", first_ys(0), :unknown, deep_rule),
+    is_quick("deep, settled", first_ys(176), :yes, deep_rule),
+    is_quick("wrapped", first_ys(0), :unknown, () => wrapped(wide_rule())),
+    is_quick("a chain with no repeats", first_ys(0), :unknown, () => chain(50_000, 50_000)),
+    is_quick("a chain beyond the limit", first_ys(0), :unknown, () => chain(50_000, 25_000)),
+  ]
+
+  if results.has(false) { 1 } else { 0 }
+}
