@@ -47,9 +47,48 @@ An answer that's neither yes nor no is *held up*. It's contradictory if a contra
 | `reasons_in_order()` | The same facts as a list. Every list is in the order of the parts that passed its facts on. |
 | `explain()` | A line of text for people to read, if the labels can be printed. A line break or another control character in a label is shown as �. |
 
-Each part is judged by itself. So `a.or(a.not())` is held up until `a` is known, and a rule that uses a fact twice may ask about one that can't matter, as `a.or(a.and(b))` does about `b`.
+Each part is judged by itself. So `a.or(a.not())` is held up until `a` is known, and a rule that uses a fact twice may ask about one that can't matter, as `a.or(a.and(b))` does about `b`. A kept rule avoids both.
 
 A chain of calls takes linear time, whichever side it grows on, as long as you don't keep the earlier answers. Each call takes its parts, so an answer or a list that you use again is copied.
+
+## Kept rules
+A `Rule` is built from labels alone, and is judged as a whole, so a fact that it uses twice can't hold it up for nothing.
+
+```stet
+import local/truth { Facts, Rule }
+
+fn main() {
+  married = Rule<Text>.of("married")
+  rule = married.and(Rule.of("joint_low")).or(married.not().and(Rule.of("own_low")))
+
+  var facts = Facts<Text>()
+  facts.report("joint_low", :yes)
+  Console.print(rule.judge(facts).explain())  // unknown (married: unknown, own_low: unknown)
+  Console.print("{rule.shortcuts(facts).map(found => found.label)}")  // ["married", "own_low"]
+
+  // With both incomes low, it doesn't matter whether the applicant is married.
+  facts.report("own_low", :yes)
+  Console.print(rule.judge(facts).explain())  // yes (joint_low: yes, own_low: yes)
+}
+```
+
+| Call | It gives |
+|-|-|
+| `Rule.of(label)` | The rule that one fact is yes. |
+| `a.and(b)`, `a.or(b)`, `a.not()`, `Rule.all(parts)`, `Rule.any(parts)`, `Rule.at_least(n, parts)` | A rule made of others, which it shares and doesn't copy. |
+| `labels()` | Each label once, in order of first mention. |
+| `judge(facts)` | An ordinary answer, which is read and combined like any other. |
+| `shortcuts(facts)` | Each way that one question could close the case: a `label`, the `truth` to resolve it to, and the `outcome`. They're in the order of the facts asked about, with yes before no. A settled rule has none. |
+| `is_judged_whole()` | Whether the rule is within the limit below. |
+
+A fact is *open* if it's unknown or contradictory, and a *filling* makes each open fact yes or no, the same at every mention.
+1. If the calls on answers would give a yes or a no, `judge` gives that answer.
+2. Otherwise it's yes or no if every filling agrees. Its reasons are in order of first mention, and there may be none, as for `a.or(a.not())`.
+3. Otherwise it's held up by exactly the open facts that can matter: those that flip the result under some filling of the rest.
+
+**The limit is 12 repeated labels,** which are those that the rule mentions more than once. A rule with more always gets the answer that the calls on answers would give, whatever the facts, and its shortcuts follow from that.
+
+Building and judging take linear time, and each repeated fact that's open doubles the time to judge, up to the limit. A part that's used twice is judged twice, and one that has no labels or a threshold out of its range costs as much as a mention. `shortcuts` can take as long as judging twice for each fact that's asked about.
 
 ## What's proved
 These hold however the calls are nested, where each label has one truth. The laws are in proved.stet, and each call's own claims are in truth.stet.
@@ -74,4 +113,4 @@ The proofs are checked for Int labels, and cover calls that don't run out of mem
 - The wording of `explain`, the order of its reasons, and that it's always one line. That's compared with a slow model in tests/model.tests, which checks the other calls too.
 - Text and record labels.
 - Speed: a list of 100,000 facts, and chains of 50,000 calls of each kind, which grow on the left, on the right or at both ends, finish within a test's time limit.
-- The example above runs as written in a new project, where changing an answer's truth or reasons doesn't compile.
+- The examples above run as written in a new project, where changing an answer's truth or reasons doesn't compile.

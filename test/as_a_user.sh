@@ -9,12 +9,17 @@ cd "$project"
 stet new . tool empty
 stet add "$package" local/truth
 
-# The README's example prints what its comments say.
-sed -n '/^```stet$/,/^```$/p' "$package/README.md" | grep -v '^```' > src/main.stet
-grep 'Console.print' src/main.stet | sed 's|.*  // ||' > expected.txt
-test -s expected.txt
-stet run src/main.stet > printed.txt
-diff expected.txt printed.txt
+# Each of the README's examples prints what its comments say.
+awk '/^```$/ { file = "" } file { print > file } /^```stet$/ { file = "example" ++count ".txt" }' \
+  "$package/README.md"
+
+for example in example*.txt; do
+  cp "$example" src/main.stet
+  grep 'Console.print' src/main.stet | sed 's|.*  // ||' > expected.txt
+  test -s expected.txt
+  stet run src/main.stet > printed.txt
+  diff expected.txt printed.txt
+done
 
 # The laws would mean nothing if a user could change an answer's truth or its reasons.
 expect_refused() {
