@@ -1,67 +1,108 @@
-// Judges a formula as a whole, by trying every way to fill its open repeated labels. That leaves no
+// Judges a circuit as a whole, by trying every way to fill its open repeated labels. That leaves no
 // open label that's mentioned twice, and then it's exact to judge each part by itself.
-import ./layout { Layout }
+import ./circuit { Circuit }
 
 // Each repeated label doubles the work.
-pub const max_repeated_labels = 12
+const max_repeated_labels = 12
 
-// Filling number n makes `labels[at]` yes if n has bit `at`, and no otherwise.
-pub type Fillings { known: List<Bool?>, labels: List<Size> }
+pub fn is_within_limit(circuit: Circuit) -> Bool {
+  circuit.repeated_labels().size <= max_repeated_labels
+}
 
-pub fn Fillings.of<Label: Key + Copy + Owned>(
-  layout: Layout<Label>,
-  take known: List<Bool?>,
-  repeated: Set<Label>,
-) -> Fillings {
-  var labels = List<Size>()
-  for label, verdict in known {
-    if verdict is none and repeated.has(layout.label(label)) { labels.push(label) }
+// A verdict, and the labels that settled it or are holding it up, each once and in order.
+pub data Finding { verdict: Bool?, labels: List<Size> }
+
+pub fn judge(circuit: Circuit, known: [Bool?]) -> Finding {
+  require known.size == circuit.label_count
+
+  claim every label in result.labels { label < circuit.label_count }
+
+  verdicts = circuit.verdicts(known)
+  cited = without_repeats(circuit.cited(verdicts))
+  if verdicts[0] is not none { return Finding { verdict: verdicts[0], labels: cited } }
+
+  ways = Fillings.of(circuit, known) else return Finding { verdict: none, labels: cited }
+  if ways.agreed() is some(verdict) {
+    is_reason = ways.reasons()
+    labels = without_repeats(circuit.mentions()).filter(label => is_reason[label])
+    return Finding { verdict, labels }
   }
 
-  Fillings { known, labels }
+  can_matter = ways.worth_asking()
+  Finding { verdict: none, labels: cited.filter(label => can_matter[label]) }
+}
+
+// Returns the verdict that `judge` would give, without the work of finding its labels.
+pub fn judged_verdict(circuit: Circuit, known: [Bool?]) -> Bool? {
+  require known.size == circuit.label_count
+
+  circuit.verdicts(known)[0] else (try Fillings.of(circuit, known)).agreed()
+}
+
+fn without_repeats(labels: [Size]) -> List<Size> { Set.of(labels).into_list() }
+
+// Filling number n makes `labels[at]` yes if n has bit `at`, and no otherwise.
+type Fillings { circuit: read Circuit, known: [Bool?], labels: List<Size> }
+  claim @known.size == @circuit.label_count and @labels.size <= max_repeated_labels
+  claim every label in @labels { label < @known.size }
+
+// Returns none if the circuit is beyond the limit, however few of its labels are open.
+fn Fillings.of(circuit: Circuit, known: [Bool?]) -> Fillings? {
+  require known.size == circuit.label_count
+
+  if not is_within_limit(circuit) { return none }
+  labels = circuit.repeated_labels().filter(label => known[label] is none)
+  Fillings { circuit, known, labels }
 }
 
 fn Fillings.count(self) -> Int { 1 << @labels.size }
 
 // Returns what's known of each label under one filling.
 fn Fillings.filled(self, number: Int) -> List<Bool?> {
-  var filled = @known
+  claim result.size == @known.size
+
+  var filled = copy @known
   for at, label in @labels { filled[label] = (number >> at) & 1 == 1 }
   filled
 }
 
 // Returns the yes or the no that every filling gives, if there is one.
-pub fn Fillings.agreed<Label: Key + Copy + Owned>(self, layout: Layout<Label>) -> Bool? {
-  first = try layout.verdicts(@filled(0))[0]
+fn Fillings.agreed(self) -> Bool? {
+  first = try @circuit.verdicts(@filled(0))[0]
   for number in 1..@count() {
-    if layout.verdicts(@filled(number))[0] != first { return none }
+    if @circuit.verdicts(@filled(number))[0] != first { return none }
   }
 
   first
 }
 
-// Returns the known labels that are cited under some filling.
-pub fn Fillings.reasons<Label: Key + Copy + Owned>(self, layout: Layout<Label>) -> Set<Label> {
+// Returns whether each label is known, and is cited under some filling.
+fn Fillings.reasons(self) -> List<Bool> {
+  claim result.size == @known.size
+
   var is_reason = List.filled(@known.size, false)
   for number in 0..@count() {
-    for label in layout.cited(layout.verdicts(@filled(number))) {
+    for label in @circuit.cited(@circuit.verdicts(@filled(number))) {
       if @known[label] is not none { is_reason[label] = true }
     }
   }
 
-  layout.labels_where(is_reason)
+  is_reason
 }
 
-// Returns the open labels that can matter: under some filling of the rest, they flip the result.
-pub fn Fillings.worth_asking<Label: Key + Copy + Owned>(self, layout: Layout<Label>) -> Set<Label> {
+// Returns whether each label is open and can matter: under some filling of the rest, it flips the
+// result.
+fn Fillings.worth_asking(self) -> List<Bool> {
+  claim result.size == @known.size
+
   var can_matter = List.filled(@known.size, false)
   for number in 0..@count() {
     filled = @filled(number)
-    verdicts = layout.verdicts(filled)
+    verdicts = @circuit.verdicts(filled)
 
     // A label that's mentioned once can matter if it holds up what this filling leaves.
     if verdicts[0] is none {
-      for label in layout.cited(verdicts) { can_matter[label] = true }
+      for label in @circuit.cited(verdicts) { can_matter[label] = true }
     }
 
     // A repeated label can matter if its no leaves something else to decide than its yes does.
@@ -69,9 +110,9 @@ pub fn Fillings.worth_asking<Label: Key + Copy + Owned>(self, layout: Layout<Lab
       if can_matter[label] or filled[label] == false { continue }
       var flipped = copy filled
       flipped[label] = false
-      can_matter[label] = not layout.leaves_the_same(verdicts, layout.verdicts(flipped))
+      can_matter[label] = not @circuit.leaves_the_same(verdicts, @circuit.verdicts(flipped))
     }
   }
 
-  layout.labels_where(can_matter)
+  can_matter
 }

@@ -28,29 +28,21 @@ pub fn Rule.at_least(needed: Int, parts: [Rule<Label>]) -> Rule<Label> {
 }
 
 // Returns each label once, in order of first mention.
-pub fn Rule.labels(self) -> List<Label> { Set.of(@formula.mentions()).into_list() }
+pub fn Rule.labels(self) -> List<Label> {
+  layout = Layout.of(@formula)
+  layout.labels_of(Set.of(layout.circuit.mentions()).into_list())
+}
 
 // Whether at most 12 labels are mentioned more than once. If not, each part is judged by itself.
-pub fn Rule.is_judged_whole(self) -> Bool { @formula.repeated_labels().size <= max_repeated_labels }
+pub fn Rule.is_judged_whole(self) -> Bool { fillings.is_within_limit(Layout.of(@formula).circuit) }
 
 // Returns the answer that the rule gives on the facts reported so far. If it's judged as a whole,
 // that's yes or no exactly when every way of filling in the open facts agrees, and otherwise it
 // asks about just those that can matter.
 pub fn Rule.judge(self, facts: Facts<Label>) -> Answer<Label> {
   layout = Layout.of(@formula)
-  known = layout.labels.map(label => facts.truth_of(label).to_bool())
-  verdicts = layout.verdicts(known)
-  cited = layout.cited(verdicts).map(number => layout.label(number))
-  if verdicts[0] is not none or not @is_judged_whole() { return facts.answer(verdicts[0], cited) }
-
-  ways = Fillings.of(layout, known, @formula.repeated_labels())
-  if ways.agreed(layout) is some(verdict) {
-    reasons = ways.reasons(layout)
-    return facts.answer(verdict, @formula.mentions().filter(label => reasons.has(label)))
-  }
-
-  worth_asking = ways.worth_asking(layout)
-  facts.answer(none, cited.filter(label => worth_asking.has(label)))
+  finding = fillings.judge(layout.circuit, facts.known_of(layout.labels))
+  facts.answer(finding.verdict, layout.labels_of(finding.labels))
 }
 
 // Resolving the fact `label` to `truth` would settle a rule as `outcome`. Both are yes or no.
@@ -60,36 +52,37 @@ pub data Shortcut<Label: Key + Copy + Owned> { label: Label, truth: Truth, outco
 // in the order of the facts asked about, with yes before no. A settled rule has none.
 pub fn Rule.shortcuts(self, facts: Facts<Label>) -> List<Shortcut<Label>> {
   layout = Layout.of(@formula)
-  known = layout.labels.map(label => facts.truth_of(label).to_bool())
-  repeated = @formula.repeated_labels()
+  known = facts.known_of(layout.labels)
+  finding = fillings.judge(layout.circuit, known)
   var shortcuts = List<Shortcut<Label>>()
-  for label in @judge(facts).to_ask() {
+  if finding.verdict is not none { return shortcuts }
+
+  for number in finding.labels {
     for holds in [true, false] {
       var supposed = copy known
-      supposed[layout.number(label)] = holds
-      if judged_verdict(layout, supposed, repeated) is some(outcome) {
-        shortcuts.push(Shortcut { label, truth: Truth.of(holds), outcome: Truth.of(outcome) })
-      }
+      supposed[number] = holds
+      outcome = fillings.judged_verdict(layout.circuit, supposed) else continue
+      label = layout.labels[number]
+      shortcuts.push(Shortcut { label, truth: Truth.of(holds), outcome: Truth.of(outcome) })
     }
   }
 
   shortcuts
 }
 
-// Returns the yes or the no that `judge` would give, without the work of finding its reasons.
-fn judged_verdict<Label: Key + Copy + Owned>(
-  layout: Layout<Label>,
-  known: [Bool?],
-  repeated: Set<Label>,
-) -> Bool? {
-  verdict = layout.verdicts(known)[0]
-  if verdict is not none or repeated.size > max_repeated_labels { return verdict }
-  Fillings.of(layout, known, repeated).agreed(layout)
+fn Facts.known_of(self, labels: [Label]) -> List<Bool?> {
+  labels.map(label => @truth_of(label).to_bool())
 }
 
-// Returns an answer whose reasons are the facts with these labels. With no verdict, it's held up.
+// Returns an answer whose reasons are the facts with these labels. They're all definite if there's
+// a verdict, and otherwise they're all open, so `and` passes every one of them on.
 fn Facts.answer(self, verdict: Bool?, labels: [Label]) -> Answer<Label> {
-  reasons = Set.of(labels.map(label => Fact { label, truth: @truth_of(label) }))
-  is_disputed = reasons.any(reason => reason.truth == :contradictory)
-  Answer { truth: if is_disputed { :contradictory } else { Truth.of(verdict) }, reasons }
+  var joined = Answer { truth: :yes, reasons: Set<Fact<Label>>() }
+  for label in labels { joined = joined.and(@as_reported(label)) }
+  if verdict == false { joined.not() } else { joined }
+}
+
+// Returns an answer that has this fact as its reason, and is yes if the fact is definite.
+fn Facts.as_reported(self, label: Label) -> Answer<Label> {
+  if @truth_of(label) == :no { @get(label).not() } else { @get(label) }
 }

@@ -5,10 +5,9 @@ pub module
 part rule
 
 import printf
-import ./fillings { Fillings, max_repeated_labels }
-import ./formula { Formula }
+import ./fillings
 import ./laws/order { followed_by }
-import ./layout { Layout }
+import ./layout { Formula, Layout }
 
 // The claims only speak of calls that return, so a panic wouldn't break them.
 must not panic
