@@ -1,7 +1,7 @@
 // A rule laid out in a list, so that it can be worked out many times, quickly and in loops.
 //
-// Labels go by number here. `known` has what's known of each label, and `verdicts` of each node. In
-// both, none means that it's open.
+// Labels go by number here. `known` has what's known of each, and none if it's open. Likewise a
+// verdict is none if it's held up.
 
 pub type Node =
   | mention(Size)              // A label's number.
@@ -31,16 +31,29 @@ pub fn Circuit.new(take nodes: List<Node>, label_count: Size) -> Circuit {
 // Returns the label of every mention, from left to right.
 pub fn Circuit.mentions(self) -> List<Size> {
   claim every label in result { label < @label_count }
+  claim every label: Size { result.count_of(label) == @mention_count(0, label) }
 
   var found = List<Size>()
   var pending: List<Size> = [0]
   while pending.pop() is some(at) {
     invariant every waiting in pending { waiting < @nodes.size }
+    invariant every label: Size {
+      found.count_of(label) + pending.sum(waiting => @mention_count(waiting, label))
+        == @mention_count(0, label)
+    }
 
     match @nodes[at] {
       :mention(label) => found.push(label)
       :negation(part) => pending.push(part)
-      :at_least(_, first, end) => for part in reverse first..end { pending.push(part) }
+      :at_least(_, first, end) => for part in reverse first..end {
+        invariant every waiting in pending { waiting < @nodes.size }
+        invariant every label: Size {
+          found.count_of(label) + pending.sum(waiting => @mention_count(waiting, label))
+            == @mention_count(0, label) - @mention_count(at, label) + @mentions_in(part, end, label)
+        }
+
+        pending.push(part)
+      }
     }
   }
 
@@ -50,9 +63,18 @@ pub fn Circuit.mentions(self) -> List<Size> {
 // Returns the labels that are mentioned more than once.
 pub fn Circuit.repeated_labels(self) -> List<Size> {
   claim every label in result { label < @label_count }
+  claim every label: Size { result.has(label) == (@mention_count(0, label) > 1) }
+  claim result.all_distinct(label => label)
 
+  mentions = @mentions()
   var is_seen = List.filled(@label_count, false), repeated = Set<Size>()
-  for label in @mentions() {
+  for at, label in mentions {
+    invariant every other in 0..@label_count {
+      is_seen[other] == (mentions[..at].count_of(other) > 0)
+    }
+
+    invariant every other: Size { repeated.has(other) == (mentions[..at].count_of(other) > 1) }
+
     if is_seen[label] { repeated.add(label) }
     is_seen[label] = true
   }
@@ -60,18 +82,32 @@ pub fn Circuit.repeated_labels(self) -> List<Size> {
   repeated.into_list()
 }
 
-// Works out each node from its own parts alone, as the calls on answers do.
-pub fn Circuit.verdicts(self, known: [Bool?]) -> List<Bool?> {
+// Returns what the whole comes to when each part is judged by itself, as the calls on answers do.
+pub fn Circuit.plain_verdict(self, known: [Bool?]) -> Bool? {
+  require known.size == @label_count
+
+  claim result == @verdict(0, known)
+
+  @verdicts(known)[0]
+}
+
+fn Circuit.verdicts(self, known: [Bool?]) -> List<Bool?> {
   require known.size == @label_count
 
   claim result.size == @nodes.size
+  claim every at, verdict in result { verdict == @verdict(at, known) }
 
   var verdicts = List<Bool?>.filled(@nodes.size, none)
   for at, node in reverse @nodes {
+    invariant every done in at..@nodes.size { verdicts[done] == @verdict(done, known) }
+
     verdicts[at] = match node {
       :mention(label) => known[label]
       :negation(part) => verdicts[part].map(holds => not holds)
-      :at_least(needed, first, end) => threshold_verdict(needed, verdicts[first..end])
+      :at_least(needed, first, end) => {
+        proof counts_are_tallies(self, first, end, known, verdicts[first..end])
+        threshold_verdict(needed, verdicts[first..end])
+      }
     }
   }
 
@@ -84,21 +120,34 @@ fn threshold_verdict(needed: Int, parts: [Bool?]) -> Bool? {
 }
 
 // Returns the label of each mention that's passed on to the whole as a reason, from left to right.
-pub fn Circuit.cited(self, verdicts: [Bool?]) -> List<Size> {
-  require verdicts.size == @nodes.size
+pub fn Circuit.cited(self, known: [Bool?]) -> List<Size> {
+  require known.size == @label_count
 
   claim every label in result { label < @label_count }
+  claim every label: Size { result.has(label) == @cites(0, known, label) }
 
+  verdicts = @verdicts(known)
   var cited = List<Size>()
   var pending: List<Size> = [0]
   while pending.pop() is some(at) {
     invariant every waiting in pending { waiting < @nodes.size }
+    invariant every label: Size {
+      @cites(0, known, label)
+        == (cited.has(label) or any waiting in pending { @cites(waiting, known, label) })
+    }
 
     match @nodes[at] {
       :mention(label) => cited.push(label)
       :negation(part) => pending.push(part)
       :at_least(needed, first, end) => if 0 < needed <= end - first {
+        spec others = pending
         for part in reverse first..end {
+          invariant every waiting: Size {
+            pending.has(waiting)
+              == (others.has(waiting)
+                or (part <= waiting < end and verdicts[waiting] == verdicts[at]))
+          }
+
           if verdicts[part] == verdicts[at] { pending.push(part) }
         }
       }
@@ -108,23 +157,31 @@ pub fn Circuit.cited(self, verdicts: [Bool?]) -> List<Size> {
   cited
 }
 
-// Whether two sets of verdicts come to the same, however the labels that they leave open are
-// filled. They have to leave the same labels open, and none that's mentioned twice. Then each open
-// part can go either way whatever the others do, so any difference in what's left to decide can
-// show.
+// Whether the whole comes to the same under both, however the open labels are filled. They have to
+// leave the same labels open, and none that's mentioned twice. Then each open part can go either
+// way whatever the others do, so any difference in what's left to decide can show.
 pub fn Circuit.leaves_the_same(self, one: [Bool?], other: [Bool?]) -> Bool {
-  require one.size == @nodes.size, other.size == @nodes.size
+  require one.size == @label_count, other.size == @label_count
 
+  claim result == @is_alike(0, one, other)
+
+  left = @verdicts(one)
+  right = @verdicts(other)
   var is_same = List.filled(@nodes.size, false)
   for at, node in reverse @nodes {
-    is_same[at] = if one[at] is not none or other[at] is not none {
-      one[at] == other[at]
+    invariant every done in at..@nodes.size { is_same[done] == @is_alike(done, one, other) }
+
+    is_same[at] = if left[at] is not none or right[at] is not none {
+      left[at] == right[at]
     } else {
       match node {
         :mention(_) => true
         :negation(part) => is_same[part]
-        :at_least(_, first, end) =>
-          parts_leave_the_same(one[first..end], other[first..end], is_same[first..end])
+        :at_least(_, first, end) => {
+          proof counts_are_tallies(self, first, end, one, left[first..end])
+          proof counts_are_tallies(self, first, end, other, right[first..end])
+          parts_leave_the_same(left[first..end], right[first..end], is_same[first..end])
+        }
       }
     }
   }
@@ -141,4 +198,105 @@ fn parts_leave_the_same(one: [Bool?], other: [Bool?], is_same: [Bool]) -> Bool {
   }
 
   one.count(part => part == true) == other.count(part => part == true)
+}
+
+// The claims above are written in terms of these definitions, which are each about the node `at`.
+
+pub spec fn Circuit.mention_count(self, at: Int, label: Int) -> Int {
+  decreases (@nodes.size - at, 0)
+
+  claim result >= 0
+
+  if not 0 <= at < @nodes.size { return 0 }
+  match @nodes[at] {
+    :mention(own) => Int(own == label)
+    :negation(part) => @mention_count(part, label)
+    :at_least(_, first, end) => @mentions_in(first, end, label)
+  }
+}
+
+pub spec fn Circuit.mentions_in(self, first: Int, end: Int, label: Int) -> Int {
+  decreases (@nodes.size - first, 1)
+
+  claim result >= 0
+
+  if not 0 <= first < end <= @nodes.size { return 0 }
+  @mention_count(first, label) + @mentions_in(first + 1, end, label)
+}
+
+// What the node comes to when each part is judged by itself.
+pub spec fn Circuit.verdict(self, at: Int, known: [Bool?]) -> Bool? {
+  decreases (@nodes.size - at, 0)
+
+  if not 0 <= at < @nodes.size { return none }
+  match @nodes[at] {
+    :mention(label) => if label < known.size { known[label] } else { none }
+    :negation(part) => if @verdict(part, known) is some(holds) { not holds } else { none }
+    :at_least(needed, first, end) => {
+      if @tally(first, end, known, true) >= needed { return true }
+      if end - first - @tally(first, end, known, false) < needed { false } else { none }
+    }
+  }
+}
+
+// How many of the nodes in `first..end` have this verdict.
+pub spec fn Circuit.tally(self, first: Int, end: Int, known: [Bool?], holds: Bool) -> Int {
+  decreases (@nodes.size - first, 1)
+
+  if not 0 <= first < end <= @nodes.size { return 0 }
+  Int(@verdict(first, known) == holds) + @tally(first + 1, end, known, holds)
+}
+
+// Whether the node gives this label as a reason.
+pub spec fn Circuit.cites(self, at: Int, known: [Bool?], label: Int) -> Bool {
+  decreases @nodes.size - at
+
+  if not 0 <= at < @nodes.size { return false }
+  match @nodes[at] {
+    :mention(own) => own == label
+    :negation(part) => @cites(part, known, label)
+    :at_least(needed, first, end) => 0 < needed <= end - first and any part in first..end {
+      @verdict(part, known) == @verdict(at, known) and @cites(part, known, label)
+    }
+  }
+}
+
+// Whether the node has the same verdict under both, and if it's open, the same left to decide.
+pub spec fn Circuit.is_alike(self, at: Int, one: [Bool?], other: [Bool?]) -> Bool {
+  decreases @nodes.size - at
+
+  if not 0 <= at < @nodes.size { return true }
+  if @verdict(at, one) is not none or @verdict(at, other) is not none {
+    return @verdict(at, one) == @verdict(at, other)
+  }
+
+  match @nodes[at] {
+    :mention(_) => true
+    :negation(part) => @is_alike(part, one, other)
+    :at_least(_, first, end) => @tally(first, end, one, true) == @tally(first, end, other, true)
+      and every part in first..end {
+        @is_alike(part, one, other)
+          or (@verdict(part, one) is not none and @verdict(part, other) is not none)
+      }
+  }
+}
+
+proof fn counts_are_tallies(
+  circuit: Circuit,
+  first: Int,
+  end: Int,
+  known: [Bool?],
+  parts: [Bool?],
+) {
+  require 0 <= first <= end <= circuit.nodes.size, parts.size == end - first
+  require every at, part in parts { part == circuit.verdict(first + at, known) }
+
+  decreases parts.size
+
+  claim parts.count(part => part == true) == circuit.tally(first, end, known, true)
+  claim parts.count(part => part != false) == parts.size - circuit.tally(first, end, known, false)
+
+  if first < end {
+    counts_are_tallies(circuit, first + 1, end, known, parts[1..])
+  }
 }

@@ -17,11 +17,13 @@ pub fn judge(circuit: Circuit, known: [Bool?]) -> Finding {
 
   claim every label in result.labels { label < circuit.label_count }
 
-  verdicts = circuit.verdicts(known)
-  cited = without_repeats(circuit.cited(verdicts))
-  if verdicts[0] is not none { return Finding { verdict: verdicts[0], labels: cited } }
+  plain = Finding {
+    verdict: circuit.plain_verdict(known),
+    labels: without_repeats(circuit.cited(known)),
+  }
 
-  ways = Fillings.of(circuit, known) else return Finding { verdict: none, labels: cited }
+  if plain.verdict is not none { return plain }
+  ways = Fillings.of(circuit, known) else return plain
   if ways.agreed() is some(verdict) {
     is_reason = ways.reasons()
     labels = without_repeats(circuit.mentions()).filter(label => is_reason[label])
@@ -29,14 +31,14 @@ pub fn judge(circuit: Circuit, known: [Bool?]) -> Finding {
   }
 
   can_matter = ways.worth_asking()
-  Finding { verdict: none, labels: cited.filter(label => can_matter[label]) }
+  Finding { verdict: none, labels: plain.labels.filter(label => can_matter[label]) }
 }
 
 // Returns the verdict that `judge` would give, without the work of finding its labels.
 pub fn judged_verdict(circuit: Circuit, known: [Bool?]) -> Bool? {
   require known.size == circuit.label_count
 
-  circuit.verdicts(known)[0] else (try Fillings.of(circuit, known)).agreed()
+  circuit.plain_verdict(known) else (try Fillings.of(circuit, known)).agreed()
 }
 
 fn without_repeats(labels: [Size]) -> List<Size> { Set.of(labels).into_list() }
@@ -68,9 +70,9 @@ fn Fillings.filled(self, number: Int) -> List<Bool?> {
 
 // Returns the yes or the no that every filling gives, if there is one.
 fn Fillings.agreed(self) -> Bool? {
-  first = try @circuit.verdicts(@filled(0))[0]
+  first = try @circuit.plain_verdict(@filled(0))
   for number in 1..@count() {
-    if @circuit.verdicts(@filled(number))[0] != first { return none }
+    if @circuit.plain_verdict(@filled(number)) != first { return none }
   }
 
   first
@@ -82,7 +84,7 @@ fn Fillings.reasons(self) -> List<Bool> {
 
   var is_reason = List.filled(@known.size, false)
   for number in 0..@count() {
-    for label in @circuit.cited(@circuit.verdicts(@filled(number))) {
+    for label in @circuit.cited(@filled(number)) {
       if @known[label] is not none { is_reason[label] = true }
     }
   }
@@ -98,11 +100,10 @@ fn Fillings.worth_asking(self) -> List<Bool> {
   var can_matter = List.filled(@known.size, false)
   for number in 0..@count() {
     filled = @filled(number)
-    verdicts = @circuit.verdicts(filled)
 
     // A label that's mentioned once can matter if it holds up what this filling leaves.
-    if verdicts[0] is none {
-      for label in @circuit.cited(verdicts) { can_matter[label] = true }
+    if @circuit.plain_verdict(filled) is none {
+      for label in @circuit.cited(filled) { can_matter[label] = true }
     }
 
     // A repeated label can matter if its no leaves something else to decide than its yes does.
@@ -110,7 +111,7 @@ fn Fillings.worth_asking(self) -> List<Bool> {
       if can_matter[label] or filled[label] == false { continue }
       var flipped = copy filled
       flipped[label] = false
-      can_matter[label] = not @circuit.leaves_the_same(verdicts, @circuit.verdicts(flipped))
+      can_matter[label] = not @circuit.leaves_the_same(filled, flipped)
     }
   }
 
