@@ -1,12 +1,6 @@
-// The tree that a Rule keeps, and how it's laid out as a Circuit.
+// Lays a Formula out as a Circuit.
 import ./circuit { Circuit, Node }
-
-// Parts are Frozen, so that using a formula inside another doesn't copy it. A formula can be deeper
-// than the stack, so no code recurses over one.
-pub type Formula<Label: Key + Copy + Owned> =
-  | mention(Label)
-  | negation(Frozen<Formula<Label>>)
-  | at_least(Int, Frozen<List<Formula<Label>>>)
+import ./formula { Formula }
 
 // A circuit, and the label that each of its numbers stands for.
 pub type Layout<Label: Key + Copy + Owned> {

@@ -7,12 +7,7 @@ pub type Rule<Label: Key + Copy + Owned> { formula: Formula<Label> }
 // Returns the rule that one fact is yes.
 pub fn Rule.of(take label: Label) -> Rule<Label> { Rule { formula: :mention(label) } }
 
-// Judging visits a formula's nodes thousands of times, so this and `at_least` leave out those that
-// would change nothing.
-pub fn Rule.not(self) -> Rule<Label> {
-  if @formula is :negation(part) { return Rule { formula: part.value } }
-  Rule { formula: :negation(Frozen.of(@formula)) }
-}
+pub fn Rule.not(self) -> Rule<Label> { Rule { formula: @formula.not() } }
 
 pub fn Rule.and(self, other: Rule<Label>) -> Rule<Label> { Rule.all([self, other]) }
 
@@ -23,8 +18,7 @@ pub fn Rule.all(parts: [Rule<Label>]) -> Rule<Label> { Rule.at_least(parts.size,
 pub fn Rule.any(parts: [Rule<Label>]) -> Rule<Label> { Rule.at_least(1, parts) }
 
 pub fn Rule.at_least(needed: Int, parts: [Rule<Label>]) -> Rule<Label> {
-  if needed == 1 and parts is [only] { return only }
-  Rule { formula: :at_least(needed, Frozen.of(parts.map(part => part.formula))) }
+  Rule { formula: Formula.threshold(needed, parts.map(part => part.formula)) }
 }
 
 // Returns each label once, in order of first mention.

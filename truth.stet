@@ -6,8 +6,9 @@ part rule
 
 import printf
 import ./fillings
+import ./formula { Formula }
 import ./laws/order { followed_by }
-import ./layout { Formula, Layout }
+import ./layout { Layout }
 
 // The claims only speak of calls that return, so a panic wouldn't break them.
 must not panic

@@ -24,6 +24,23 @@ fn wrapped(take rule: Rule<Text>) -> Rule<Text> {
   rule
 }
 
+// Adds 20,000 parts that have no labels, and change nothing.
+fn padded(take rule: Rule<Text>) -> Rule<Text> {
+  for _ in 0..5_000 { rule = rule.and(Rule.all([])).or(Rule<Text>.all([]).not()) }
+  Rule.all(List.filled(10_000, Rule<Text>.all([])) + [rule])
+}
+
+// Puts the last of `wide_rule`'s mentions under 15,000 thresholds that no facts could change.
+fn overruled_rule() -> Rule<Text> {
+  var parts = canceling_parts()
+  for _ in 0..5_000 {
+    parts[199] = Rule.at_least(0, [parts[199]]).not().or(Rule.all([]))
+  }
+
+  for _ in 0..5_000 { parts[199] = parts[199].and(Rule.any([])) }
+  Rule.at_least(100, parts)
+}
+
 // Grows at both ends, and mentions the labels in turn.
 fn chain(length: Int, label_count: Int) -> Rule<Text> {
   var rule = Rule<Text>.all([])
@@ -56,6 +73,8 @@ fn main() -> u8 {
     is_quick("deep, held up", first_ys(0), :unknown, deep_rule),
     is_quick("deep, settled", first_ys(176), :yes, deep_rule),
     is_quick("wrapped", first_ys(0), :unknown, () => wrapped(wide_rule())),
+    is_quick("padded", first_ys(0), :unknown, () => padded(wide_rule())),
+    is_quick("overruled", first_ys(0), :unknown, overruled_rule),
     is_quick("a chain with no repeats", first_ys(0), :unknown, () => chain(50_000, 50_000)),
     is_quick("a chain beyond the limit", first_ys(0), :unknown, () => chain(50_000, 25_000)),
   ]

@@ -195,3 +195,26 @@ test "so does a rule that's close to the limit, on either side" (seed: u64) {
   truths = List.filled_by(label_count, _ => Truth.all[rng.below(4)])
   for count in 10..=12 { expect_as_modeled(:both(shape, :padding(count)), truths) }
 }
+
+// Returns each way to wrap the shape in a call that adds no label.
+fn Shape.wrappings(self) -> List<Shape> {
+  [
+    :negation(self),
+    :both(self, :all([])),
+    :both(:any([]), self),
+    :either(self, :all([])),
+    :either(:negation(:all([])), self),
+    :at_least(0, [self]),
+    :at_least(2, [self]),
+  ]
+}
+
+test "so does a rule with parts that have no labels, or that no facts could change" {
+  needed = each(0..6)
+  truths = [each(Truth.all), each(Truth.yes, :no, :unknown)]
+  var shapes: List<Shape> = [:at_least(u8(needed), [:all([]), :fact(0), :any([]), :fact(1)])]
+  for _ in 0..3 {
+    shapes = shapes.flat_map(shape => shape.wrappings())
+    for shape in shapes { expect_as_modeled(shape, truths) }
+  }
+}
