@@ -3,12 +3,12 @@ import random
 import truth { Answer, Fact, Facts, Rule, Shortcut, Truth }
 
 // With so few labels, most rules repeat some and mention others once.
-const label_count = 7
+pub const label_count = 7
 
-type Label = Int where 0 <= it < label_count
-type PaddingSize = Int where 0 <= it <= 13
+pub type Label = Int where 0 <= it < label_count
+pub type PaddingSize = Int where 0 <= it <= 13
 
-type Shape =
+pub type Shape =
   | fact(Label)
   | negation(Shape)
   | both(Shape, Shape)
@@ -25,7 +25,7 @@ fn padding_labels(size: PaddingSize) -> List<Int> {
   List.filled_by(2 * size, at => label_count + at / 2)
 }
 
-fn Shape.rule(self) -> Rule<Int> {
+pub fn Shape.rule(self) -> Rule<Int> {
   match self {
     :fact(label) => Rule<Int>.of(label)
     :negation(part) => part.rule().not()
@@ -69,14 +69,14 @@ fn Shape.labels(self) -> List<Int> {
   labels
 }
 
-fn facts_of(truths: [Truth]) -> Facts<Int> {
+pub fn facts_of(truths: [Truth]) -> Facts<Int> {
   var facts = Facts<Int>()
   for label, known in truths { facts.report(label, known) }
   facts
 }
 
 // Returns every way to make the chosen labels yes or no, where they're open.
-fn fillings(truths: [Truth], chosen: [Int]) -> List<List<Truth>> {
+pub fn fillings(truths: [Truth], chosen: [Int]) -> List<List<Truth>> {
   var filled: List<List<Truth>> = [copy truths]
   for label in chosen {
     if truths[label].is_definite() { continue }
@@ -161,7 +161,7 @@ test "a judged rule gives the model's truth, reasons and shortcuts, in its order
 
 // Most generated Shapes are settled by their parts. These have useful thresholds, and few labels
 // that are repeated, so that it's often a close question which facts can matter.
-fn tangled_shape(edit rng: random.Rng, mentions: Int) -> Shape {
+pub fn tangled_shape(edit rng: random.Rng, mentions: Int) -> Shape {
   var parts = List<Shape>()
   for at in 0..mentions {
     parts.push(:fact(if at < label_count { at } else { rng.below(2) }))

@@ -1,0 +1,80 @@
+// Tries the rules that must always hold on kept rules, on both sides of the limit. These only
+// compare one judged answer with another, so they don't share the slow model's idea of judging.
+import random
+import truth { Facts, Rule, Truth }
+import ./rule_model { Shape, facts_of, fillings, label_count, tangled_shape }
+
+// Adds enough repeated labels to pass the limit, or else none. Their facts are yes.
+fn drawn_rule(edit rng: random.Rng, is_judged_whole: Bool) -> Rule<Int> {
+  mentions = label_count + 1 + rng.below(6)
+  padding = Shape.padding(if is_judged_whole { 0 } else { 13 })
+  rule = tangled_shape(edit rng, mentions).rule().and(padding.rule())
+  expect rule.is_judged_whole() == is_judged_whole
+  rule
+}
+
+fn drawn_truths(edit rng: random.Rng) -> List<Truth> {
+  List.filled_by(label_count, _ => Truth.all[rng.below(4)]) + List.filled(13, Truth.yes)
+}
+
+test "a yes or a no rests on definite facts that are enough, and no filling reverses it" (
+  seed: u64,
+  is_judged_whole: Bool,
+) {
+  var rng = random.new(seed)
+  rule = drawn_rule(edit rng, is_judged_whole)
+  for _ in 0..8 {
+    truths = drawn_truths(edit rng)
+    answer = rule.judge(facts_of(truths))
+    if not answer.truth.is_definite() { continue }
+
+    var reasons_alone = Facts<Int>()
+    for reason in answer.reasons {
+      expect reason.truth.is_definite() and reason.truth == truths[reason.label]
+      reasons_alone.report(reason.label, reason.truth)
+    }
+
+    expect rule.judge(reasons_alone).truth == answer.truth
+    for label in rule.labels() {
+      expect fillings(truths, [label]).all(way => rule.judge(facts_of(way)).truth == answer.truth)
+    }
+  }
+}
+
+test "clearing up what a rule asks about settles it, and clearing up only the rest doesn't" (
+  seed: u64,
+  is_judged_whole: Bool,
+) {
+  var rng = random.new(seed)
+  rule = drawn_rule(edit rng, is_judged_whole)
+  truths = drawn_truths(edit rng)
+  answer = rule.judge(facts_of(truths))
+  if answer.truth.is_definite() { return }
+
+  asked = answer.to_ask()
+  rest = rule.labels().filter(label => not asked.has(label))
+  expect fillings(truths, asked).all(way => rule.judge(facts_of(way)).truth.is_definite())
+  expect not fillings(truths, rest).any(way => rule.judge(facts_of(way)).truth.is_definite())
+}
+
+fn expect_judged_alike(one: Rule<Int>, other: Rule<Int>, facts: Facts<Int>) {
+  expect one.judge(facts).explain() == other.judge(facts).explain()
+}
+
+test "De Morgan's laws hold for kept rules, with the same reasons in the same order" (
+  seed: u64,
+  is_judged_whole: Bool,
+) {
+  var rng = random.new(seed)
+  parts = List.filled_by(3, _ => drawn_rule(edit rng, is_judged_whole))
+  negated = parts.map(part => part.not())
+  facts = facts_of(drawn_truths(edit rng))
+  expect_judged_alike(parts[0].and(parts[1]).not(), negated[0].or(negated[1]), facts)
+  expect_judged_alike(parts[0].or(parts[1]).not(), negated[0].and(negated[1]), facts)
+  expect_judged_alike(Rule.all(parts).not(), Rule.any(negated), facts)
+  expect_judged_alike(Rule.any(parts).not(), Rule.all(negated), facts)
+  for needed in -1..=5 {
+    flipped = Rule.at_least(parts.size - needed + 1, negated)
+    expect_judged_alike(Rule.at_least(needed, parts).not(), flipped, facts)
+  }
+}
