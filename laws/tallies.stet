@@ -58,3 +58,50 @@ pub proof fn include(circuit: Circuit, first: Int, end: Int, part: Int, label: I
 
   if first < part { include(circuit, first + 1, end, part, label) }
 }
+
+pub proof fn include_both(
+  circuit: Circuit,
+  first: Int,
+  end: Int,
+  one: Int,
+  other: Int,
+  label: Int,
+) {
+  require 0 <= first <= one < end <= circuit.nodes.size, first <= other < end, one != other
+
+  decreases end - first
+
+  claim circuit.mention_count(one, label) + circuit.mention_count(other, label)
+    <= circuit.mentions_in(first, end, label)
+
+  if first < min(one, other) {
+    include_both(circuit, first + 1, end, one, other, label)
+  } else {
+    include(circuit, first + 1, end, max(one, other), label)
+  }
+}
+
+pub proof fn differ_by_one_part(
+  circuit: Circuit,
+  first: Int,
+  end: Int,
+  part: Int,
+  one: [Bool?],
+  other: [Bool?],
+) {
+  require 0 <= first <= part < end <= circuit.nodes.size
+  require every at in first..end {
+    at == part or circuit.verdict(at, one) == circuit.verdict(at, other)
+  }
+
+  decreases end - first
+
+  claim circuit.tally(first, end, one, true) - Int(circuit.verdict(part, one) == true)
+    == circuit.tally(first, end, other, true) - Int(circuit.verdict(part, other) == true)
+
+  if first < part {
+    differ_by_one_part(circuit, first + 1, end, part, one, other)
+  } else {
+    stay(circuit, first + 1, end, one, other)
+  }
+}

@@ -1,0 +1,178 @@
+// Where no open label is mentioned twice, each open part can be made yes or no, whatever the others
+// do. This builds the fillings that show it.
+import ../circuit { Circuit }
+import ./outcomes { Filling, is_true }
+import ./tallies
+import ./verdicts { is_node }
+
+// Whether the nodes in `first..end` mention no open label twice between them.
+pub spec fn are_independent(circuit: Circuit, first: Int, end: Int, known: [Bool?]) -> Bool {
+  0 <= first <= end <= circuit.nodes.size
+    and known.size == circuit.label_count
+    and every label in 0..known.size {
+      known[label] is not none or circuit.mentions_in(first, end, label) <= 1
+    }
+}
+
+pub spec fn has_no_repeats(circuit: Circuit, at: Int, known: [Bool?]) -> Bool {
+  is_node(circuit, at, known) and every label in 0..known.size {
+    known[label] is not none or circuit.mention_count(at, label) <= 1
+  }
+}
+
+pub proof fn part_has_no_repeats(
+  circuit: Circuit,
+  first: Int,
+  end: Int,
+  part: Int,
+  known: [Bool?],
+) {
+  require are_independent(circuit, first, end, known), first <= part < end
+
+  claim has_no_repeats(circuit, part, known)
+
+  prove every label in 0..known.size {
+    circuit.mention_count(part, label) <= circuit.mentions_in(first, end, label)
+  } by {
+    tallies.include(circuit, first, end, part, label)
+  }
+}
+
+// Fills the labels of `part` as `inner` does, and the rest as `outer` does.
+pub spec fn spliced(circuit: Circuit, part: Int, inner: Filling, outer: Filling) -> Filling {
+  opaque
+
+  claim every label in 0..circuit.label_count {
+    result.yeses.has(label)
+      == if circuit.mention_count(part, label) > 0 {
+        inner.yeses.has(label)
+      } else {
+        outer.yeses.has(label)
+      }
+  }
+
+  Filling {
+    yeses: inner.yeses.filter(label => circuit.mention_count(part, label) > 0)
+      + outer.yeses.filter(label => circuit.mention_count(part, label) == 0),
+  }
+}
+
+pub proof fn splicing_changes_one_part(
+  circuit: Circuit,
+  first: Int,
+  end: Int,
+  part: Int,
+  known: [Bool?],
+  inner: Filling,
+  outer: Filling,
+) {
+  spec joined = spliced(circuit, part, inner, outer)
+
+  require are_independent(circuit, first, end, known), first <= part < end
+
+  claim is_true(circuit, part, known, joined) == is_true(circuit, part, known, inner)
+  claim every other in first..end {
+    other == part or is_true(circuit, other, known, joined) == is_true(circuit, other, known, outer)
+  }
+
+  claim circuit.tally(first, end, joined.fill(known), true)
+      - Int(is_true(circuit, part, known, inner))
+    == circuit.tally(first, end, outer.fill(known), true)
+      - Int(is_true(circuit, part, known, outer))
+
+  outcomes.only_mentions_matter(circuit, part, known, joined, inner)
+  prove every other in first..end {
+    if other != part {
+      circuit.verdict(other, joined.fill(known)) == circuit.verdict(other, outer.fill(known))
+    }
+  } by {
+    prove every label in 0..known.size {
+      circuit.mention_count(part, label) + circuit.mention_count(other, label)
+        <= circuit.mentions_in(first, end, label)
+    } by {
+      tallies.include_both(circuit, first, end, part, other, label)
+    }
+
+    outcomes.only_mentions_matter(circuit, other, known, joined, outer)
+  }
+
+  tallies.differ_by_one_part(circuit, first, end, part, joined.fill(known), outer.fill(known))
+}
+
+// Makes a node that's held up come to `holds`.
+pub spec fn toward(circuit: Circuit, at: Int, known: [Bool?], holds: Bool) -> Filling {
+  decreases (circuit.nodes.size - at, 0)
+
+  if not 0 <= at < circuit.nodes.size { return Filling { yeses: [] } }
+  match circuit.nodes[at] {
+    :mention(label) => Filling { yeses: if holds { [label] } else { [] } }
+    :negation(part) => toward(circuit, part, known, not holds)
+    :at_least(_, first, end) =>
+      raising(circuit, first, end, known, if holds { end - first } else { 0 }, end)
+  }
+}
+
+// Makes `count` of the open nodes in `first..end` yes, and the rest no. It passes over `skipped`.
+pub spec fn raising(
+  circuit: Circuit,
+  first: Int,
+  end: Int,
+  known: [Bool?],
+  count: Int,
+  skipped: Int,
+) -> Filling {
+  decreases (circuit.nodes.size - first, 1)
+
+  if not 0 <= first < end <= circuit.nodes.size { return Filling { yeses: [] } }
+  is_raised = count > 0 and first != skipped and circuit.verdict(first, known) is none
+  rest = raising(circuit, first + 1, end, known, count - Int(is_raised), skipped)
+  spliced(circuit, first, toward(circuit, first, known, is_raised), rest)
+}
+
+pub proof fn goes_either_way(circuit: Circuit, at: Int, known: [Bool?], holds: Bool) {
+  require has_no_repeats(circuit, at, known), circuit.verdict(at, known) is none
+
+  decreases (circuit.nodes.size - at, 0)
+
+  claim is_true(circuit, at, known, toward(circuit, at, known, holds)) == holds
+
+  outcomes.is_two_valued(circuit, at, known, toward(circuit, at, known, holds))
+  if circuit.nodes[at] is :negation(part) { goes_either_way(circuit, part, known, not holds) }
+  if circuit.nodes[at] is :at_least(_, first, end) {
+    tallies.are_bounded(circuit, first, end, known)
+    raises(circuit, first, end, known, if holds { end - first } else { 0 }, end)
+  }
+}
+
+pub proof fn raises(
+  circuit: Circuit,
+  first: Int,
+  end: Int,
+  known: [Bool?],
+  count: Int,
+  skipped: Int,
+) {
+  spec raised = raising(circuit, first, end, known, count, skipped)
+  spec is_skipping = first <= skipped < end and circuit.verdict(skipped, known) is none
+  spec most = end - first - circuit.tally(first, end, known, false) - Int(is_skipping)
+
+  require are_independent(circuit, first, end, known), count >= 0
+
+  decreases (circuit.nodes.size - first, 1)
+
+  claim circuit.tally(first, end, raised.fill(known), true)
+    == min(circuit.tally(first, end, known, true) + count, most)
+  claim if is_skipping { not is_true(circuit, skipped, known, raised) }
+
+  if first == end { return }
+  is_raised = count > 0 and first != skipped and circuit.verdict(first, known) is none
+  own = toward(circuit, first, known, is_raised)
+  rest = raising(circuit, first + 1, end, known, count - Int(is_raised), skipped)
+  prove raised == spliced(circuit, first, own, rest)
+  raises(circuit, first + 1, end, known, count - Int(is_raised), skipped)
+  part_has_no_repeats(circuit, first, end, first, known)
+  if circuit.verdict(first, known) is none { goes_either_way(circuit, first, known, is_raised) }
+  outcomes.is_settled(circuit, first, known, own)
+  splicing_changes_one_part(circuit, first, end, first, known, own, rest)
+  tallies.are_bounded(circuit, first + 1, end, known)
+}
