@@ -1,12 +1,19 @@
 // Judges a circuit as a whole, by trying every way to fill its open repeated labels. That leaves no
 // open label that's mentioned twice, and then it's exact to judge each part by itself.
 import ./circuit { Circuit }
+import ./laws/numbering { filling_of, is_bit_set, number_of }
+import ./laws/outcomes { Filling, is_judged_whole }
+import ./laws/repeats { partly }
 
 // Each repeated label doubles the work.
 const max_repeated_labels = 12
 
 pub fn is_within_limit(circuit: Circuit) -> Bool {
-  circuit.repeated_labels().size <= max_repeated_labels
+  claim result == is_judged_whole(circuit)
+
+  repeated = circuit.repeated_labels()
+  proof repeats.are_counted(circuit, repeated, circuit.label_count)
+  repeated.size <= max_repeated_labels
 }
 
 // A verdict, and the labels that settled it or are holding it up, each once and in order.
@@ -16,7 +23,14 @@ pub fn judge(circuit: Circuit, known: [Bool?]) -> Finding {
   require known.size == circuit.label_count
 
   claim every label in result.labels { label < circuit.label_count }
+  claim result.verdict
+    == if is_within_limit(circuit) {
+      outcomes.agreed(circuit, known)
+    } else {
+      circuit.verdict(0, known)
+    }
 
+  proof outcomes.agree_with_a_verdict(circuit, known)
   plain = Finding {
     verdict: circuit.plain_verdict(known),
     labels: without_repeats(circuit.cited(known)),
@@ -38,6 +52,14 @@ pub fn judge(circuit: Circuit, known: [Bool?]) -> Finding {
 pub fn judged_verdict(circuit: Circuit, known: [Bool?]) -> Bool? {
   require known.size == circuit.label_count
 
+  claim result
+    == if is_within_limit(circuit) {
+      outcomes.agreed(circuit, known)
+    } else {
+      circuit.verdict(0, known)
+    }
+
+  proof outcomes.agree_with_a_verdict(circuit, known)
   circuit.plain_verdict(known) else (try Fillings.of(circuit, known)).agreed()
 }
 
@@ -47,6 +69,10 @@ fn without_repeats(labels: [Size]) -> List<Size> { Set.of(labels).into_list() }
 type Fillings { circuit: read Circuit, known: [Bool?], labels: List<Size> }
   claim @known.size == @circuit.label_count and @labels.size <= max_repeated_labels
   claim every label in @labels { label < @known.size }
+  claim @labels.all_distinct(label => label)
+  claim every label in 0..@known.size {
+    @labels.has(label) == (@known[label] is none and @circuit.mention_count(0, label) > 1)
+  }
 
 // Returns none if the circuit is beyond the limit, however few of its labels are open.
 fn Fillings.of(circuit: Circuit, known: [Bool?]) -> Fillings? {
@@ -61,17 +87,33 @@ fn Fillings.count(self) -> Int { 1 << @labels.size }
 
 // Returns what's known of each label under one filling.
 fn Fillings.filled(self, number: Int) -> List<Bool?> {
-  claim result.size == @known.size
+  require number >= 0
+
+  claim result == @way(number)
 
   var filled = copy @known
-  for at, label in @labels { filled[label] = (number >> at) & 1 == 1 }
+  for at, label in @labels {
+    invariant every done in 0..at { filled[@labels[done]] == is_bit_set(number, done) }
+    invariant every other in 0..@known.size { @labels.has(other) or filled[other] == @known[other] }
+
+    proof numbering.shifting_reads_a_bit(number, at)
+    filled[label] = (number >> at) % 2 == 1
+  }
+
   filled
 }
 
 // Returns the yes or the no that every filling gives, if there is one.
 fn Fillings.agreed(self) -> Bool? {
+  claim result == outcomes.agreed(@circuit, @known)
+
+  proof every_way_is_tried(self)
+  proof repeats.are_enough_to_settle(@circuit, @known, true)
+  proof repeats.are_enough_to_settle(@circuit, @known, false)
   first = try @circuit.plain_verdict(@filled(0))
   for number in 1..@count() {
+    invariant every done in 0..number { @circuit.verdict(0, @way(done)) == first }
+
     if @circuit.plain_verdict(@filled(number)) != first { return none }
   }
 
@@ -116,4 +158,19 @@ fn Fillings.worth_asking(self) -> List<Bool> {
   }
 
   can_matter
+}
+
+// What `filled` returns.
+spec fn Fillings.way(self, number: Int) -> [Bool?] {
+  partly(@circuit, @known, filling_of(@labels, number))
+}
+
+proof fn every_way_is_tried(ways: Fillings) {
+  claim every filling: Filling {
+    any number in 0..ways.count() {
+      ways.way(number) == partly(ways.circuit, ways.known, filling)
+    }
+  } by {
+    prove ways.way(number_of(ways.labels, filling)) == partly(ways.circuit, ways.known, filling)
+  }
 }

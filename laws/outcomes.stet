@@ -25,6 +25,35 @@ pub spec fn is_always(circuit: Circuit, known: [Bool?], holds: Bool) -> Bool {
   every filling: Filling { is_true(circuit, 0, known, filling) == holds }
 }
 
+// The yes or the no that every filling gives, if there is one.
+pub spec fn agreed(circuit: Circuit, known: [Bool?]) -> Bool? {
+  if is_always(circuit, known, true) { return true }
+  if is_always(circuit, known, false) { false } else { none }
+}
+
+pub spec fn is_judged_whole(circuit: Circuit) -> Bool { repeated_count(circuit) <= 12 }
+
+pub spec fn repeated_count(circuit: Circuit) -> Int {
+  range_list(0, circuit.label_count).count(label => circuit.mention_count(0, label) > 1)
+}
+
+// The verdict that a kept rule has to give.
+pub spec fn judged(circuit: Circuit, known: [Bool?]) -> Bool? {
+  if is_judged_whole(circuit) { agreed(circuit, known) } else { circuit.verdict(0, known) }
+}
+
+pub proof fn agree_with_a_verdict(circuit: Circuit, known: [Bool?]) {
+  require known.size == circuit.label_count
+
+  claim circuit.verdict(0, known) is none or agreed(circuit, known) == circuit.verdict(0, known)
+
+  holds = circuit.verdict(0, known) else return
+  is_settled(circuit, 0, known, Filling { yeses: [] })
+  prove every filling: Filling { is_true(circuit, 0, known, filling) == holds } by {
+    is_settled(circuit, 0, known, filling)
+  }
+}
+
 pub proof fn is_settled(circuit: Circuit, at: Int, known: [Bool?], filling: Filling) {
   spec full = filling.fill(known)
 

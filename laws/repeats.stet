@@ -1,0 +1,109 @@
+// Why it's enough to fill just the open labels that are repeated.
+import ../circuit { Circuit }
+import ./outcomes { Filling, is_always, is_true }
+import ./steering
+import ./verdicts { extends }
+
+// What's known once the open repeated labels are filled.
+pub spec fn partly(circuit: Circuit, known: [Bool?], filling: Filling) -> [Bool?] {
+  opaque
+
+  claim result.size == known.size
+  claim every label in 0..known.size {
+    result[label]
+      == if known[label] is none and circuit.mention_count(0, label) > 1 {
+        some(filling.yeses.has(label))
+      } else {
+        known[label]
+      }
+  }
+
+  range_list(0, known.size).map(label => {
+    if circuit.mention_count(0, label) > 1 { filling.fill(known)[label] } else { known[label] }
+  })
+}
+
+// Fills the repeated labels as `first` does, and the rest as `second` does.
+pub spec fn in_turn(circuit: Circuit, first: Filling, second: Filling) -> Filling {
+  opaque
+
+  claim every label in 0..circuit.label_count {
+    result.yeses.has(label)
+      == if circuit.mention_count(0, label) > 1 {
+        first.yeses.has(label)
+      } else {
+        second.yeses.has(label)
+      }
+  }
+
+  Filling {
+    yeses: first.yeses.filter(label => circuit.mention_count(0, label) > 1)
+      + second.yeses.filter(label => circuit.mention_count(0, label) <= 1),
+  }
+}
+
+pub proof fn fills_in_turn(circuit: Circuit, known: [Bool?], first: Filling, second: Filling) {
+  spec half = partly(circuit, known, first)
+  spec both = in_turn(circuit, first, second)
+
+  require known.size == circuit.label_count
+
+  claim is_true(circuit, 0, half, second) == is_true(circuit, 0, known, both)
+
+  verdicts.only_cited_matter(circuit, 0, known, second.fill(half), both.fill(known))
+}
+
+pub proof fn fills_the_rest(circuit: Circuit, known: [Bool?], filling: Filling) {
+  spec half = partly(circuit, known, filling)
+
+  require known.size == circuit.label_count
+
+  claim is_true(circuit, 0, half, filling) == is_true(circuit, 0, known, filling)
+
+  verdicts.only_cited_matter(circuit, 0, known, filling.fill(half), filling.fill(known))
+}
+
+pub proof fn are_enough_to_settle(circuit: Circuit, known: [Bool?], holds: Bool) {
+  spec all_agree = every filling: Filling {
+    circuit.verdict(0, partly(circuit, known, filling)) == holds
+  }
+
+  require known.size == circuit.label_count
+
+  claim is_always(circuit, known, holds) == all_agree
+
+  if all_agree {
+    prove every filling: Filling { is_true(circuit, 0, known, filling) == holds } by {
+      outcomes.is_settled(circuit, 0, partly(circuit, known, filling), filling)
+      fills_the_rest(circuit, known, filling)
+    }
+  }
+
+  if is_always(circuit, known, holds) {
+    prove every filling: Filling {
+      circuit.verdict(0, partly(circuit, known, filling)) == holds
+    } by {
+      half = partly(circuit, known, filling)
+      against = steering.toward(circuit, 0, half, not holds)
+      if circuit.verdict(0, half) is none { steering.goes_either_way(circuit, 0, half, not holds) }
+      outcomes.is_settled(circuit, 0, half, against)
+      fills_in_turn(circuit, known, filling, against)
+    }
+  }
+}
+
+pub proof fn are_counted(circuit: Circuit, repeated: [Size], end: Size) {
+  require repeated.all_distinct(label => label)
+  require every label: Size { repeated.has(label) == (circuit.mention_count(0, label) > 1) }
+
+  decreases end
+
+  claim repeated.count(label => label < end)
+    == range_list(0, end).count(label => circuit.mention_count(0, label) > 1)
+
+  if end == 0 { return }
+  are_counted(circuit, repeated, end - 1)
+  prove repeated.count_of(end - 1) == Int(repeated.has(end - 1))
+  prove repeated.count(label => label < end)
+    == repeated.count(label => label < end - 1) + repeated.count_of(end - 1)
+}
