@@ -23,12 +23,7 @@ pub fn judge(circuit: Circuit, known: [Bool?]) -> Finding {
   require known.size == circuit.label_count
 
   claim every label in result.labels { label < circuit.label_count }
-  claim result.verdict
-    == if is_within_limit(circuit) {
-      outcomes.agreed(circuit, known)
-    } else {
-      circuit.verdict(0, known)
-    }
+  claim result.verdict == outcomes.judged(circuit, known)
 
   proof outcomes.agree_with_a_verdict(circuit, known)
   plain = Finding {
@@ -52,12 +47,7 @@ pub fn judge(circuit: Circuit, known: [Bool?]) -> Finding {
 pub fn judged_verdict(circuit: Circuit, known: [Bool?]) -> Bool? {
   require known.size == circuit.label_count
 
-  claim result
-    == if is_within_limit(circuit) {
-      outcomes.agreed(circuit, known)
-    } else {
-      circuit.verdict(0, known)
-    }
+  claim result == outcomes.judged(circuit, known)
 
   proof outcomes.agree_with_a_verdict(circuit, known)
   circuit.plain_verdict(known) else (try Fillings.of(circuit, known)).agreed()
