@@ -31,6 +31,20 @@ pub spec fn agreed(circuit: Circuit, known: [Bool?]) -> Bool? {
   if is_always(circuit, known, false) { false } else { none }
 }
 
+// Whether flipping this label alone flips the node, under some filling.
+pub spec fn can_matter(circuit: Circuit, at: Int, known: [Bool?], label: Int) -> Bool {
+  any one: Filling {
+    any other: Filling {
+      one.differs_only_at(other, label, known.size)
+        and is_true(circuit, at, known, one) != is_true(circuit, at, known, other)
+    }
+  }
+}
+
+pub spec fn Filling.differs_only_at(self, other: Filling, label: Int, label_count: Int) -> Bool {
+  every rest in 0..label_count { rest == label or @yeses.has(rest) == other.yeses.has(rest) }
+}
+
 pub spec fn is_judged_whole(circuit: Circuit) -> Bool { repeated_count(circuit) <= 12 }
 
 pub spec fn repeated_count(circuit: Circuit) -> Int {

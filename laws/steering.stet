@@ -176,3 +176,47 @@ pub proof fn raises(
   splicing_changes_one_part(circuit, first, end, first, known, own, rest)
   tallies.are_bounded(circuit, first + 1, end, known)
 }
+
+// Leaves a threshold one short without `part`, and fills that as `inner` does.
+pub spec fn hinging(
+  circuit: Circuit,
+  at: Int,
+  part: Int,
+  known: [Bool?],
+  inner: Filling,
+) -> Filling {
+  spliced(circuit, part, inner, one_short(circuit, at, part, known))
+}
+
+pub spec fn one_short(circuit: Circuit, at: Int, part: Int, known: [Bool?]) -> Filling {
+  some(:at_least(needed, first, end)) = circuit.nodes.get(at) else return Filling { yeses: [] }
+  raising(circuit, first, end, known, needed - 1 - circuit.tally(first, end, known, true), part)
+}
+
+// Whether `at` is a threshold that `part` is holding up.
+pub spec fn waits_for(circuit: Circuit, at: Int, part: Int, known: [Bool?]) -> Bool {
+  is_node(circuit, at, known)
+    and circuit.nodes[at] is :at_least(_, first, end)
+    and first <= part < end
+    and circuit.verdict(at, known) is none
+    and circuit.verdict(part, known) is none
+}
+
+pub proof fn hinges(circuit: Circuit, at: Int, part: Int, known: [Bool?], inner: Filling) {
+  require has_no_repeats(circuit, at, known), waits_for(circuit, at, part, known)
+
+  claim is_true(circuit, at, known, hinging(circuit, at, part, known, inner))
+    == is_true(circuit, part, known, inner)
+
+  :at_least(needed, first, end) = circuit.nodes[at] else return
+  raises(circuit, first, end, known, needed - 1 - circuit.tally(first, end, known, true), part)
+  splicing_changes_one_part(
+    circuit,
+    first,
+    end,
+    part,
+    known,
+    inner,
+    one_short(circuit, at, part, known),
+  )
+}
