@@ -32,6 +32,7 @@ pub fn Circuit.new(take nodes: List<Node>, label_count: Size) -> Circuit {
 pub fn Circuit.mentions(self) -> List<Size> {
   claim every label in result { label < @label_count }
   claim every label: Size { result.count_of(label) == @mention_count(0, label) }
+  claim every label: Size { result.has(label) == (@mention_count(0, label) > 0) }
 
   var found = List<Size>()
   var pending: List<Size> = [0]

@@ -1,6 +1,8 @@
 // Judges a circuit as a whole, by trying every way to fill its open repeated labels. That leaves no
 // open label that's mentioned twice, and then it's exact to judge each part by itself.
 import ./circuit { Circuit }
+import ./laws/asking { holds_up, makes_a_difference, shows }
+import ./laws/mattering
 import ./laws/numbering { filling_of, is_bit_set, number_of }
 import ./laws/outcomes { Filling, is_judged_whole }
 import ./laws/repeats { partly }
@@ -24,6 +26,9 @@ pub fn judge(circuit: Circuit, known: [Bool?]) -> Finding {
 
   claim every label in result.labels { label < circuit.label_count }
   claim result.verdict == outcomes.judged(circuit, known)
+  claim every label in 0..known.size {
+    result.labels.has(label) == repeats.names(circuit, known, label)
+  }
 
   proof outcomes.agree_with_a_verdict(circuit, known)
   plain = Finding {
@@ -34,9 +39,16 @@ pub fn judge(circuit: Circuit, known: [Bool?]) -> Finding {
   if plain.verdict is not none { return plain }
   ways = Fillings.of(circuit, known) else return plain
   if ways.agreed() is some(verdict) {
+    proof repeats.reasons_are_mentioned(circuit, known)
     is_reason = ways.reasons()
     labels = without_repeats(circuit.mentions()).filter(label => is_reason[label])
     return Finding { verdict, labels }
+  }
+
+  prove every label in 0..known.size {
+    if outcomes.can_matter(circuit, 0, known, label) { circuit.cites(0, known, label) }
+  } by {
+    mattering.what_matters_is_cited(circuit, known, label)
   }
 
   can_matter = ways.worth_asking()
@@ -53,7 +65,11 @@ pub fn judged_verdict(circuit: Circuit, known: [Bool?]) -> Bool? {
   circuit.plain_verdict(known) else (try Fillings.of(circuit, known)).agreed()
 }
 
-fn without_repeats(labels: [Size]) -> List<Size> { Set.of(labels).into_list() }
+fn without_repeats(labels: [Size]) -> List<Size> {
+  claim every label: Size { result.has(label) == labels.has(label) }
+
+  Set.of(labels).into_list()
+}
 
 // Filling number n makes `labels[at]` yes if n has bit `at`, and no otherwise.
 type Fillings { circuit: read Circuit, known: [Bool?], labels: List<Size> }
@@ -113,10 +129,27 @@ fn Fillings.agreed(self) -> Bool? {
 // Returns whether each label is known, and is cited under some filling.
 fn Fillings.reasons(self) -> List<Bool> {
   claim result.size == @known.size
+  claim every label in 0..@known.size {
+    result[label] == repeats.is_reason(@circuit, @known, label)
+  }
 
+  proof every_way_is_tried(self)
   var is_reason = List.filled(@known.size, false)
   for number in 0..@count() {
-    for label in @circuit.cited(@filled(number)) {
+    invariant every label in 0..@known.size {
+      is_reason[label]
+        == (@known[label] is not none
+          and any done in 0..number { @circuit.cites(0, @way(done), label) })
+    }
+
+    spec before = is_reason
+    cited = @circuit.cited(@filled(number))
+    for at, label in cited {
+      invariant every other in 0..@known.size {
+        is_reason[other]
+          == (before[other] or (@known[other] is not none and cited[..at].has(other)))
+      }
+
       if @known[label] is not none { is_reason[label] = true }
     }
   }
@@ -128,26 +161,54 @@ fn Fillings.reasons(self) -> List<Bool> {
 // result.
 fn Fillings.worth_asking(self) -> List<Bool> {
   claim result.size == @known.size
+  claim every label in 0..@known.size {
+    result[label] == outcomes.can_matter(@circuit, 0, @known, label)
+  } by {
+    every_way_is_tried(self)
+    asking.finds_what_matters(@circuit, @known, label)
+  }
 
   var can_matter = List.filled(@known.size, false)
   for number in 0..@count() {
-    filled = @filled(number)
-
-    // A label that's mentioned once can matter if it holds up what this filling leaves.
-    if @circuit.plain_verdict(filled) is none {
-      for label in @circuit.cited(filled) { can_matter[label] = true }
+    invariant every label in 0..@known.size {
+      can_matter[label] == any done in 0..number { shows(@circuit, @known, @way(done), label) }
     }
 
-    // A repeated label can matter if its no leaves something else to decide than its yes does.
-    for label in @labels {
-      if can_matter[label] or filled[label] == false { continue }
-      var flipped = copy filled
-      flipped[label] = false
-      can_matter[label] = not @circuit.leaves_the_same(filled, flipped)
-    }
+    @mark_what_matters(number, edit can_matter)
   }
 
   can_matter
+}
+
+// Marks the labels that one filling shows to matter.
+fn Fillings.mark_what_matters(self, number: Int, edit can_matter: [Bool]) {
+  require number >= 0, can_matter.size == @known.size
+
+  claim every label in 0..@known.size {
+    can_matter[label] == ((old can_matter)[label] or shows(@circuit, @known, @way(number), label))
+  }
+
+  filled = @filled(number)
+
+  // A label that's mentioned once can matter if it holds up what this filling leaves.
+  if @circuit.plain_verdict(filled) is none {
+    for label in @circuit.cited(filled) { can_matter[label] = true }
+  }
+
+  // A repeated label can matter if its no leaves something else to decide than its yes does.
+  for at, label in @labels {
+    invariant every other in 0..@known.size {
+      can_matter[other]
+        == ((old can_matter)[other]
+          or holds_up(@circuit, filled, other)
+          or (@labels[..at].has(other) and makes_a_difference(@circuit, @known, filled, other)))
+    }
+
+    if can_matter[label] or filled[label] == false { continue }
+    var flipped = copy filled
+    flipped[label] = false
+    can_matter[label] = not @circuit.leaves_the_same(filled, flipped)
+  }
 }
 
 // What `filled` returns.

@@ -23,6 +23,23 @@ pub spec fn partly(circuit: Circuit, known: [Bool?], filling: Filling) -> [Bool?
   })
 }
 
+// Whether the label is known, and is cited under some filling of the open repeated labels.
+pub spec fn is_reason(circuit: Circuit, known: [Bool?], label: Int) -> Bool {
+  0 <= label < known.size
+    and known[label] is not none
+    and any filling: Filling { circuit.cites(0, partly(circuit, known, filling), label) }
+}
+
+// Whether a kept rule has to give this label as a reason, or ask about it.
+pub spec fn names(circuit: Circuit, known: [Bool?], label: Int) -> Bool {
+  if circuit.verdict(0, known) is not none or not outcomes.is_judged_whole(circuit) {
+    return circuit.cites(0, known, label)
+  }
+
+  if outcomes.agreed(circuit, known) is not none { return is_reason(circuit, known, label) }
+  outcomes.can_matter(circuit, 0, known, label)
+}
+
 // Fills the repeated labels as `first` does, and the rest as `second` does.
 pub spec fn in_turn(circuit: Circuit, first: Filling, second: Filling) -> Filling {
   opaque
@@ -106,4 +123,20 @@ pub proof fn are_counted(circuit: Circuit, repeated: [Size], end: Size) {
   prove repeated.count_of(end - 1) == Int(repeated.has(end - 1))
   prove repeated.count(label => label < end)
     == repeated.count(label => label < end - 1) + repeated.count_of(end - 1)
+}
+
+pub proof fn reasons_are_mentioned(circuit: Circuit, known: [Bool?]) {
+  require known.size == circuit.label_count
+
+  claim every label in 0..known.size {
+    if is_reason(circuit, known, label) { circuit.mention_count(0, label) > 0 }
+  } by {
+    prove every filling: Filling {
+      if circuit.cites(0, partly(circuit, known, filling), label) {
+        circuit.mention_count(0, label) > 0
+      }
+    } by {
+      verdicts.cited_agrees(circuit, 0, partly(circuit, known, filling), label)
+    }
+  }
 }

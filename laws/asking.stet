@@ -1,0 +1,136 @@
+// Why filling just the open repeated labels finds every label that can matter, and no other.
+import ../circuit { Circuit }
+import ./mattering
+import ./outcomes { Filling, can_matter, is_true }
+import ./repeats { in_turn, partly }
+
+// Whether `filled`, which is `known` with its repeated labels filled, shows that the label matters.
+pub spec fn shows(circuit: Circuit, known: [Bool?], filled: [Bool?], label: Int) -> Bool {
+  holds_up(circuit, filled, label) or makes_a_difference(circuit, known, filled, label)
+}
+
+pub spec fn holds_up(circuit: Circuit, filled: [Bool?], label: Int) -> Bool {
+  circuit.verdict(0, filled) is none and circuit.cites(0, filled, label)
+}
+
+pub spec fn makes_a_difference(
+  circuit: Circuit,
+  known: [Bool?],
+  filled: [Bool?],
+  label: Int,
+) -> Bool {
+  0 <= label < min(known.size, filled.size)
+    and known[label] is none
+    and filled[label] == true
+    and not circuit.is_alike(0, filled, filled.with_item_at(label, false))
+}
+
+pub proof fn finds_what_matters(circuit: Circuit, known: [Bool?], label: Int) {
+  spec is_shown = any filling: Filling {
+    shows(circuit, known, partly(circuit, known, filling), label)
+  }
+
+  require known.size == circuit.label_count, 0 <= label < known.size
+
+  claim can_matter(circuit, 0, known, label) == is_shown
+
+  prove every filling: Filling {
+    if shows(circuit, known, partly(circuit, known, filling), label) {
+      can_matter(circuit, 0, known, label)
+    }
+  } by {
+    shown_can_matter(circuit, known, filling, label)
+  }
+
+  prove every one: Filling {
+    every other: Filling {
+      if one.differs_only_at(other, label, known.size)
+          and is_true(circuit, 0, known, one) != is_true(circuit, 0, known, other) {
+        is_shown
+      }
+    }
+  } by {
+    if one.yeses.has(label) {
+      flip_is_shown(circuit, known, one, other, label)
+    } else {
+      flip_is_shown(circuit, known, other, one, label)
+    }
+  }
+}
+
+proof fn flip_is_shown(circuit: Circuit, known: [Bool?], one: Filling, other: Filling, label: Int) {
+  spec filled = partly(circuit, known, one)
+
+  require known.size == circuit.label_count, 0 <= label < known.size
+  require one.differs_only_at(other, label, known.size),
+    one.yeses.has(label) or not other.yeses.has(label)
+  require is_true(circuit, 0, known, one) != is_true(circuit, 0, known, other)
+
+  claim shows(circuit, known, filled, label)
+
+  prove known[label] is none and one.yeses.has(label) != other.yeses.has(label) by {
+    if known[label] is not none or one.yeses.has(label) == other.yeses.has(label) {
+      outcomes.only_mentions_matter(circuit, 0, known, one, other)
+    }
+  }
+
+  flipped = partly(circuit, known, other)
+  repeats.fills_the_rest(circuit, known, one)
+  repeats.fills_the_rest(circuit, known, other)
+  if circuit.mention_count(0, label) <= 1 {
+    prove flipped == filled
+    mattering.what_matters_is_cited(circuit, filled, label)
+    return
+  }
+
+  prove flipped == filled.with_item_at(label, false)
+  outcomes.only_mentions_matter(circuit, 0, flipped, one, other)
+  if circuit.is_alike(0, filled, flipped) {
+    mattering.alike_ends_the_same(circuit, 0, filled, flipped, one)
+  }
+}
+
+proof fn shown_can_matter(circuit: Circuit, known: [Bool?], filling: Filling, label: Int) {
+  spec filled = partly(circuit, known, filling)
+
+  require known.size == circuit.label_count, shows(circuit, known, filled, label)
+
+  claim can_matter(circuit, 0, known, label)
+
+  if holds_up(circuit, filled, label) {
+    mattering.cited_can_matter(circuit, 0, filled, label)
+    prove every one: Filling {
+      every other: Filling {
+        if one.differs_only_at(other, label, known.size)
+            and is_true(circuit, 0, filled, one) != is_true(circuit, 0, filled, other) {
+          can_matter(circuit, 0, known, label)
+        }
+      }
+    } by {
+      repeats.fills_in_turn(circuit, known, filling, one)
+      repeats.fills_in_turn(circuit, known, filling, other)
+      prove in_turn(circuit, filling, one)
+        .differs_only_at(in_turn(circuit, filling, other), label, known.size)
+    }
+
+    return
+  }
+
+  denying = Filling { yeses: filling.yeses.filter(other => other != label) }
+  flipped = partly(circuit, known, denying)
+  prove flipped == filled.with_item_at(label, false)
+  if mattering.ends_the_same(circuit, 0, filled, flipped) {
+    mattering.ending_the_same_is_alike(circuit, 0, filled, flipped)
+  }
+
+  prove every rest: Filling {
+    if is_true(circuit, 0, filled, rest) != is_true(circuit, 0, flipped, rest) {
+      can_matter(circuit, 0, known, label)
+    }
+  } by {
+    repeats.fills_in_turn(circuit, known, filling, rest)
+    repeats.fills_in_turn(circuit, known, denying, rest)
+    prove in_turn(circuit, filling, rest)
+      .differs_only_at(in_turn(circuit, denying, rest), label, known.size)
+  }
+}
