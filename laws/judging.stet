@@ -1,0 +1,196 @@
+// The laws of answers, for a circuit that's judged, on both sides of the limit.
+import ../circuit { Circuit }
+import ./mattering
+import ./outcomes { Filling, can_matter, is_judged_whole, is_true, judged }
+import ./repeats { names, partly }
+import ./verdicts { extends }
+
+pub proof fn filling_in_keeps_a_verdict(circuit: Circuit, known: [Bool?], fuller: [Bool?]) {
+  require known.size == circuit.label_count, extends(known, fuller)
+
+  claim judged(circuit, known) is none or judged(circuit, fuller) == judged(circuit, known)
+
+  verdicts.stands(circuit, 0, known, fuller)
+  holds = outcomes.agreed(circuit, known) else return
+  prove every filling: Filling { is_true(circuit, 0, fuller, filling) == holds } by {
+    keeping_fills_alike(circuit, known, fuller, filling)
+  }
+
+  prove is_true(circuit, 0, fuller, Filling { yeses: [] }) == holds
+}
+
+// The other labels may be open, or anything else.
+pub proof fn reasons_are_enough(circuit: Circuit, known: [Bool?], other: [Bool?], holds: Bool) {
+  require known.size == circuit.label_count,
+    other.size == known.size,
+    judged(circuit, known) == holds
+  require every label in 0..known.size {
+    if names(circuit, known, label) { other[label] == known[label] }
+  }
+
+  claim judged(circuit, other) == holds
+
+  if circuit.verdict(0, known) is not none {
+    verdicts.stands_on_cited(circuit, 0, known, other)
+    outcomes.agree_with_a_verdict(circuit, known)
+    outcomes.agree_with_a_verdict(circuit, other)
+    return
+  }
+
+  repeats.are_enough_to_settle(circuit, known, holds)
+  prove every filling: Filling { is_true(circuit, 0, other, filling) == holds } by {
+    half = partly(circuit, known, keeping(other, filling))
+    prove every label in 0..known.size {
+      if circuit.cites(0, half, label) { filling.fill(other)[label] == half[label] }
+    } by {
+      verdicts.cited_agrees(circuit, 0, half, label)
+      prove known[label] is none or names(circuit, known, label)
+    }
+
+    verdicts.stands_on_cited(circuit, 0, half, filling.fill(other))
+  }
+
+  prove is_true(circuit, 0, other, Filling { yeses: [] }) == holds
+}
+
+pub proof fn asking_settles_it(circuit: Circuit, known: [Bool?], fuller: [Bool?]) {
+  require known.size == circuit.label_count, extends(known, fuller), judged(circuit, known) is none
+  require every label in 0..known.size {
+    if names(circuit, known, label) { fuller[label] is not none }
+  }
+
+  claim judged(circuit, fuller) is not none
+
+  outcomes.agree_with_a_verdict(circuit, known)
+  all_no = Filling { yeses: [] }
+  if not is_judged_whole(circuit) {
+    verdicts.only_cited_matter(circuit, 0, known, fuller, all_no.fill(fuller))
+    outcomes.is_settled(circuit, 0, fuller, all_no)
+    return
+  }
+
+  prove every filling: Filling {
+    is_true(circuit, 0, fuller, filling) == is_true(circuit, 0, fuller, all_no)
+  } by {
+    keeping_fills_alike(circuit, known, fuller, filling)
+    keeping_fills_alike(circuit, known, fuller, all_no)
+    the_rest_cannot_matter(
+      circuit,
+      known,
+      keeping(fuller, filling),
+      keeping(fuller, all_no),
+      known.size,
+    )
+  }
+}
+
+pub proof fn nothing_else_settles_it(circuit: Circuit, known: [Bool?], fuller: [Bool?]) {
+  require known.size == circuit.label_count, extends(known, fuller), judged(circuit, known) is none
+  require every label in 0..known.size {
+    if names(circuit, known, label) { fuller[label] is none }
+  }
+
+  claim judged(circuit, fuller) is none
+
+  outcomes.agree_with_a_verdict(circuit, known)
+  if not is_judged_whole(circuit) {
+    verdicts.only_cited_matter(circuit, 0, known, known, fuller)
+    return
+  }
+
+  prove every filling: Filling {
+    is_true(circuit, 0, known, filling) == is_true(circuit, 0, fuller, filling)
+  } by {
+    keeping_fills_alike(circuit, known, fuller, filling)
+    the_rest_cannot_matter(circuit, known, keeping(fuller, filling), filling, known.size)
+  }
+}
+
+// A yes or a no names only known labels. Anything else names only open ones, and at least one.
+pub proof fn names_agree(circuit: Circuit, known: [Bool?]) {
+  require known.size == circuit.label_count
+
+  claim every label in 0..known.size {
+    if names(circuit, known, label) { (known[label] is none) == (judged(circuit, known) is none) }
+  } by {
+    if can_matter(circuit, 0, known, label) {
+      mattering.what_matters_is_cited(circuit, known, label)
+    }
+
+    if circuit.cites(0, known, label) { verdicts.cited_agrees(circuit, 0, known, label) }
+  }
+
+  claim judged(circuit, known) is not none
+    or any label in 0..known.size { names(circuit, known, label) }
+
+  outcomes.agree_with_a_verdict(circuit, known)
+  if judged(circuit, known) is none
+      and every label in 0..known.size { not names(circuit, known, label) } {
+    asking_settles_it(circuit, known, known)
+  }
+}
+
+// Agrees with `known`, and otherwise with `filling`.
+spec fn keeping(known: [Bool?], filling: Filling) -> Filling {
+  opaque
+
+  claim every label in 0..known.size {
+    result.yeses.has(label) == (known[label] else filling.yeses.has(label))
+  }
+
+  Filling {
+    yeses: range_list(0, known.size).filter(label => known[label] else filling.yeses.has(label)),
+  }
+}
+
+proof fn keeping_fills_alike(circuit: Circuit, known: [Bool?], fuller: [Bool?], filling: Filling) {
+  require known.size == circuit.label_count, extends(known, fuller)
+
+  claim is_true(circuit, 0, fuller, filling) == is_true(circuit, 0, known, keeping(fuller, filling))
+
+  verdicts.only_cited_matter(
+    circuit,
+    0,
+    known,
+    filling.fill(fuller),
+    keeping(fuller, filling).fill(known),
+  )
+}
+
+// Labels that can't matter alone can't matter together, since they can be flipped one at a time.
+proof fn the_rest_cannot_matter(
+  circuit: Circuit,
+  known: [Bool?],
+  one: Filling,
+  other: Filling,
+  end: Int,
+) {
+  require known.size == circuit.label_count, 0 <= end <= known.size
+  require every label in 0..known.size {
+    if label >= end or can_matter(circuit, 0, known, label) {
+      one.yeses.has(label) == other.yeses.has(label)
+    }
+  }
+
+  decreases end
+
+  claim is_true(circuit, 0, known, one) == is_true(circuit, 0, known, other)
+
+  if end == 0 {
+    outcomes.only_mentions_matter(circuit, 0, known, one, other)
+    return
+  }
+
+  last = end - 1
+  if one.yeses.has(last) == other.yeses.has(last) {
+    the_rest_cannot_matter(circuit, known, one, other, last)
+    return
+  }
+
+  nearer = Filling {
+    yeses: one.yeses.filter(label => label != last) + other.yeses.filter(label => label == last),
+  }
+
+  prove one.differs_only_at(nearer, last, known.size) and not can_matter(circuit, 0, known, last)
+  the_rest_cannot_matter(circuit, known, nearer, other, last)
+}
