@@ -33,11 +33,7 @@ pub fn Rule.is_judged_whole(self) -> Bool { fillings.is_within_limit(Layout.of(@
 // Returns the answer that the rule gives on the facts reported so far. If it's judged as a whole,
 // that's yes or no exactly when every way of filling in the open facts agrees, and otherwise it
 // asks about just those that can matter.
-pub fn Rule.judge(self, facts: Facts<Label>) -> Answer<Label> {
-  layout = Layout.of(@formula)
-  finding = fillings.judge(layout.circuit, facts.known_of(layout.labels))
-  facts.answer(finding.verdict, layout.labels_of(finding.labels))
-}
+pub fn Rule.judge(self, facts: Facts<Label>) -> Answer<Label> { facts.judge(Layout.of(@formula)) }
 
 // Resolving the fact `label` to `truth` would settle a rule as `outcome`. Both are yes or no.
 pub data Shortcut<Label: Key + Copy + Owned> { label: Label, truth: Truth, outcome: Truth }
@@ -64,6 +60,22 @@ pub fn Rule.shortcuts(self, facts: Facts<Label>) -> List<Shortcut<Label>> {
   shortcuts
 }
 
+fn Facts.judge(self, layout: Layout<Label>) -> Answer<Label> {
+  spec known = layout.labels.map(label => @truth_of(label).to_bool())
+
+  claim result.truth.to_bool() == outcomes.judged(layout.circuit, known)
+  claim every reason: Fact<Label> {
+    result.reasons.has(reason)
+      == (reason.truth == @truth_of(reason.label) and any number, label in layout.labels {
+        label == reason.label and repeats.names(layout.circuit, known, number)
+      })
+  }
+
+  proof judging.names_agree(layout.circuit, known)
+  finding = fillings.judge(layout.circuit, @known_of(layout.labels))
+  @answer(finding.verdict, layout.labels_of(finding.labels))
+}
+
 fn Facts.known_of(self, labels: [Label]) -> List<Bool?> {
   labels.map(label => @truth_of(label).to_bool())
 }
@@ -71,8 +83,26 @@ fn Facts.known_of(self, labels: [Label]) -> List<Bool?> {
 // Returns an answer whose reasons are the facts with these labels. They're all definite if there's
 // a verdict, and otherwise they're all open, so `and` passes every one of them on.
 fn Facts.answer(self, verdict: Bool?, labels: [Label]) -> Answer<Label> {
+  proved require every label in labels { @truth_of(label).is_definite() == (verdict is not none) }
+  proved require verdict is not none or not labels.is_empty()
+
+  claim result.truth.to_bool() == verdict
+  claim every reason: Fact<Label> {
+    result.reasons.has(reason)
+      == (labels.has(reason.label) and reason.truth == @truth_of(reason.label))
+  }
+
   var joined = Answer { truth: :yes, reasons: Set<Fact<Label>>() }
-  for label in labels { joined = joined.and(@as_reported(label)) }
+  for at, label in labels {
+    invariant joined.truth != :no and (joined.truth == :yes) == (at == 0 or verdict is not none)
+    invariant every reason: Fact<Label> {
+      joined.reasons.has(reason)
+        == (labels[..at].has(reason.label) and reason.truth == @truth_of(reason.label))
+    }
+
+    joined = joined.and(@as_reported(label))
+  }
+
   if verdict == false { joined.not() } else { joined }
 }
 

@@ -7,7 +7,10 @@ part rule
 import printf
 import ./fillings
 import ./formula { Formula }
+import ./laws/judging
 import ./laws/order { followed_by }
+import ./laws/outcomes
+import ./laws/repeats
 import ./layout { Layout }
 
 // The claims only speak of calls that return, so a panic wouldn't break them.
