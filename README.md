@@ -91,7 +91,7 @@ A fact is *open* if it's unknown or contradictory, and a *filling* makes each op
 Building and judging take linear time, and each repeated fact that's open doubles the time to judge, up to the limit. A part that's used twice is judged twice. `shortcuts` can take as long as judging twice for each fact that's asked about.
 
 ## What's proved
-These hold however the calls are nested, where each label has one truth. The laws are in proved.stet, and each call's own claims are in truth.stet.
+These hold however the calls on answers are nested, where each label has one truth. The laws are in proved.stet, and each call's own claims are in truth.stet.
 - A yes or a no never rests on a fact that's missing or disputed.
 - Filling in unknowns, or resolving contradictions, never changes a yes or a no.
 - The reasons for a yes or a no produce it alone, whether the other facts are unknown or anything else.
@@ -106,11 +106,17 @@ These hold for any answers, even where a label has two truths.
 - Two facts that give one label different truths aren't pooled. They combine to the same truth as two facts with different labels would.
 - No call panics.
 
+A kept rule is laid out as a list of nodes, and then judged. These hold for any such list, but building the rule and laying it out are only tested. The claims are in rule.stet and laws/judging.stet.
+- Within the limit, it's yes or no exactly when every filling agrees. Otherwise it asks about every open fact that can matter, and no other.
+- Beyond the limit, each part is judged by itself.
+- On both sides of the limit, the first four laws above hold for it too. In particular, judging it on the reasons for a yes or a no gives the same truth.
+
 The proofs are checked for Int labels, and cover calls that don't run out of memory. A label of a recursive type can also run out of stack as it's hashed, compared or printed, if it's nested very deeply. They say nothing about how long a call takes. No rule is left to a check at run time.
 
 ## What's only tested
 - If no fact is used twice, each one that's asked about could tip the answer. That's compared with two-valued logic, on generated rules.
+- For kept rules: that one is built and laid out as it was written, that judging its parts by themselves matches the calls on answers, the order of its labels and reasons, and its shortcuts. Those are compared with a slow model in tests/rule_model.tests, which tries every filling. De Morgan's laws for kept rules are tested on generated ones.
 - The wording of `explain`, the order of its reasons, and that it's always one line. That's compared with a slow model in tests/model.tests, which checks the other calls too.
 - Text and record labels.
-- Speed: a list of 100,000 facts, and chains of 50,000 calls of each kind, which grow on the left, on the right or at both ends, finish within a test's time limit.
+- Speed: a list of 100,000 facts, and chains of 50,000 calls of each kind, which grow on the left, on the right or at both ends, finish within a test's time limit. In an optimized build, kept rules with 12 repeated labels and 200 mentions, and kept chains of 50,000 calls, are each built and judged within a second.
 - The examples above run as written in a new project, where changing an answer's truth or reasons doesn't compile.
