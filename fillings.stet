@@ -118,8 +118,6 @@ fn Fillings.agreed(self) -> Bool? {
   proof repeats.are_enough_to_settle(@circuit, @known, false)
   first = try @circuit.plain_verdict(@filled(0))
   for number in 1..@count() {
-    invariant every done in 0..number { @circuit.verdict(0, @way(done)) == first }
-
     if @circuit.plain_verdict(@filled(number)) != first { return none }
   }
 

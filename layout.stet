@@ -13,7 +13,6 @@ pub fn Layout.of(whole: Formula<Label>) -> Layout<Label> {
   var labels = Set<Label>(), nodes = List<Node>()
   var formulas: List<Formula<Label>> = [whole]
   while nodes.size < formulas.size {
-    invariant nodes.size <= formulas.size and not formulas.is_empty()
     invariant every at, node in nodes { node.fits(at, formulas.size, labels.size) }
 
     formula = copy formulas[nodes.size]

@@ -50,6 +50,7 @@ pub proof fn finds_what_matters(circuit: Circuit, known: [Bool?], label: Int) {
       }
     }
   } by {
+    // It's shown by whichever of the two makes it yes.
     if one.yeses.has(label) {
       flip_is_shown(circuit, known, one, other, label)
     } else {
@@ -68,23 +69,13 @@ proof fn flip_is_shown(circuit: Circuit, known: [Bool?], one: Filling, other: Fi
 
   claim shows(circuit, known, filled, label)
 
-  prove known[label] is none and one.yeses.has(label) != other.yeses.has(label) by {
-    if known[label] is not none or one.yeses.has(label) == other.yeses.has(label) {
-      outcomes.only_mentions_matter(circuit, 0, known, one, other)
-    }
-  }
-
   flipped = partly(circuit, known, other)
-  repeats.fills_the_rest(circuit, known, one)
-  repeats.fills_the_rest(circuit, known, other)
   if circuit.mention_count(0, label) <= 1 {
-    prove flipped == filled
     mattering.what_matters_is_cited(circuit, filled, label)
     return
   }
 
   prove flipped == filled.with_item_at(label, false)
-  outcomes.only_mentions_matter(circuit, 0, flipped, one, other)
   if circuit.is_alike(0, filled, flipped) {
     mattering.alike_ends_the_same(circuit, 0, filled, flipped, one)
   }
@@ -107,8 +98,9 @@ proof fn shown_can_matter(circuit: Circuit, known: [Bool?], filling: Filling, la
         }
       }
     } by {
-      repeats.fills_in_turn(circuit, known, filling, one)
+      // Each of the two fillings of the rest completes a filling of the whole.
       repeats.fills_in_turn(circuit, known, filling, other)
+      repeats.fills_in_turn(circuit, known, filling, one)
       prove in_turn(circuit, filling, one)
         .differs_only_at(in_turn(circuit, filling, other), label, known.size)
     }
@@ -128,8 +120,6 @@ proof fn shown_can_matter(circuit: Circuit, known: [Bool?], filling: Filling, la
       can_matter(circuit, 0, known, label)
     }
   } by {
-    repeats.fills_in_turn(circuit, known, filling, rest)
-    repeats.fills_in_turn(circuit, known, denying, rest)
     prove in_turn(circuit, filling, rest)
       .differs_only_at(in_turn(circuit, denying, rest), label, known.size)
   }

@@ -15,8 +15,6 @@ pub proof fn filling_in_keeps_a_verdict(circuit: Circuit, known: [Bool?], fuller
   prove every filling: Filling { is_true(circuit, 0, fuller, filling) == holds } by {
     keeping_fills_alike(circuit, known, fuller, filling)
   }
-
-  prove is_true(circuit, 0, fuller, Filling { yeses: [] }) == holds
 }
 
 // The other labels may be open, or anything else.
@@ -33,7 +31,6 @@ pub proof fn reasons_are_enough(circuit: Circuit, known: [Bool?], other: [Bool?]
   if circuit.verdict(0, known) is not none {
     verdicts.stands_on_cited(circuit, 0, known, other)
     outcomes.agree_with_a_verdict(circuit, known)
-    outcomes.agree_with_a_verdict(circuit, other)
     return
   }
 
@@ -44,13 +41,10 @@ pub proof fn reasons_are_enough(circuit: Circuit, known: [Bool?], other: [Bool?]
       if circuit.cites(0, half, label) { filling.fill(other)[label] == half[label] }
     } by {
       verdicts.cited_agrees(circuit, 0, half, label)
-      prove known[label] is none or names(circuit, known, label)
     }
 
     verdicts.stands_on_cited(circuit, 0, half, filling.fill(other))
   }
-
-  prove is_true(circuit, 0, other, Filling { yeses: [] }) == holds
 }
 
 pub proof fn asking_settles_it(circuit: Circuit, known: [Bool?], fuller: [Bool?]) {
@@ -72,8 +66,6 @@ pub proof fn asking_settles_it(circuit: Circuit, known: [Bool?], fuller: [Bool?]
   prove every filling: Filling {
     is_true(circuit, 0, fuller, filling) == is_true(circuit, 0, fuller, all_no)
   } by {
-    keeping_fills_alike(circuit, known, fuller, filling)
-    keeping_fills_alike(circuit, known, fuller, all_no)
     the_rest_cannot_matter(
       circuit,
       known,
@@ -113,10 +105,6 @@ pub proof fn names_agree(circuit: Circuit, known: [Bool?]) {
   claim every label in 0..known.size {
     if names(circuit, known, label) { (known[label] is none) == (judged(circuit, known) is none) }
   } by {
-    if can_matter(circuit, 0, known, label) {
-      mattering.what_matters_is_cited(circuit, known, label)
-    }
-
     if circuit.cites(0, known, label) { verdicts.cited_agrees(circuit, 0, known, label) }
   }
 
@@ -147,14 +135,6 @@ proof fn keeping_fills_alike(circuit: Circuit, known: [Bool?], fuller: [Bool?], 
   require known.size == circuit.label_count, extends(known, fuller)
 
   claim is_true(circuit, 0, fuller, filling) == is_true(circuit, 0, known, keeping(fuller, filling))
-
-  verdicts.only_cited_matter(
-    circuit,
-    0,
-    known,
-    filling.fill(fuller),
-    keeping(fuller, filling).fill(known),
-  )
 }
 
 // Labels that can't matter alone can't matter together, since they can be flipped one at a time.
@@ -176,10 +156,7 @@ proof fn the_rest_cannot_matter(
 
   claim is_true(circuit, 0, known, one) == is_true(circuit, 0, known, other)
 
-  if end == 0 {
-    outcomes.only_mentions_matter(circuit, 0, known, one, other)
-    return
-  }
+  if end == 0 { return }
 
   last = end - 1
   if one.yeses.has(last) == other.yeses.has(last) {

@@ -55,7 +55,7 @@ proof fn matters_to_the_whole(circuit: Circuit, at: Int, part: Int, known: [Bool
     }
   } by {
     steering.hinges(circuit, at, part, known, one)
-    steering.hinges(circuit, at, part, known, other)
+    steering.hinges(circuit, at, part, known, other)  // So the whole flips as the part does.
     hinged = hinging(circuit, at, part, known, one)
     prove hinged.differs_only_at(hinging(circuit, at, part, known, other), label, known.size)
   }
@@ -101,8 +101,6 @@ pub proof fn alike_ends_the_same(
   outcomes.is_settled(circuit, at, one, filling)
   outcomes.is_settled(circuit, at, other, filling)
   if circuit.verdict(at, one) is not none { return }
-  outcomes.is_two_valued(circuit, at, one, filling)
-  outcomes.is_two_valued(circuit, at, other, filling)
   if circuit.nodes[at] is :negation(part) {
     alike_ends_the_same(circuit, part, one, other, filling)
   }
@@ -151,7 +149,7 @@ pub proof fn ending_the_same_is_alike(circuit: Circuit, at: Int, one: [Bool?], o
   claim circuit.is_alike(at, one, other)
 
   verdict_is_shared(circuit, at, one, other)
-  verdict_is_shared(circuit, at, other, one)
+  verdict_is_shared(circuit, at, other, one)  // So both are settled, or both are held up.
   if circuit.verdict(at, one) is not none { return }
   if circuit.nodes[at] is :negation(part) {
     prove every filling: Filling {
@@ -170,8 +168,9 @@ pub proof fn ending_the_same_is_alike(circuit: Circuit, at: Int, one: [Bool?], o
       circuit.is_alike(part, one, other)
     }
   } by {
-    steering.part_has_no_repeats(circuit, first, end, part, one)
     steering.part_has_no_repeats(circuit, first, end, part, other)
+
+    // Start from whichever side leaves the part open.
     if circuit.verdict(part, one) is none {
       part_ends_the_same(circuit, at, part, one, other)
     } else {
@@ -195,7 +194,6 @@ proof fn verdict_is_shared(circuit: Circuit, at: Int, one: [Bool?], other: [Bool
   if circuit.verdict(at, other) is none { steering.goes_either_way(circuit, at, other, not holds) }
   outcomes.is_settled(circuit, at, one, against)
   outcomes.is_settled(circuit, at, other, against)
-  prove is_true(circuit, at, one, against) == is_true(circuit, at, other, against)
 }
 
 // The threshold hinges on the part under `one`. It goes both ways then, so it has to hinge on the

@@ -63,9 +63,7 @@ pub proof fn agree_with_a_verdict(circuit: Circuit, known: [Bool?]) {
 
   holds = circuit.verdict(0, known) else return
   is_settled(circuit, 0, known, Filling { yeses: [] })
-  prove every filling: Filling { is_true(circuit, 0, known, filling) == holds } by {
-    is_settled(circuit, 0, known, filling)
-  }
+  prove every filling: Filling { is_true(circuit, 0, known, filling) == holds }
 }
 
 pub proof fn is_settled(circuit: Circuit, at: Int, known: [Bool?], filling: Filling) {

@@ -66,18 +66,6 @@ pub proof fn fills_in_turn(circuit: Circuit, known: [Bool?], first: Filling, sec
   require known.size == circuit.label_count
 
   claim is_true(circuit, 0, half, second) == is_true(circuit, 0, known, both)
-
-  verdicts.only_cited_matter(circuit, 0, known, second.fill(half), both.fill(known))
-}
-
-pub proof fn fills_the_rest(circuit: Circuit, known: [Bool?], filling: Filling) {
-  spec half = partly(circuit, known, filling)
-
-  require known.size == circuit.label_count
-
-  claim is_true(circuit, 0, half, filling) == is_true(circuit, 0, known, filling)
-
-  verdicts.only_cited_matter(circuit, 0, known, filling.fill(half), filling.fill(known))
 }
 
 pub proof fn are_enough_to_settle(circuit: Circuit, known: [Bool?], holds: Bool) {
@@ -92,7 +80,6 @@ pub proof fn are_enough_to_settle(circuit: Circuit, known: [Bool?], holds: Bool)
   if all_agree {
     prove every filling: Filling { is_true(circuit, 0, known, filling) == holds } by {
       outcomes.is_settled(circuit, 0, partly(circuit, known, filling), filling)
-      fills_the_rest(circuit, known, filling)
     }
   }
 
@@ -121,8 +108,6 @@ pub proof fn are_counted(circuit: Circuit, repeated: [Size], end: Size) {
   if end == 0 { return }
   are_counted(circuit, repeated, end - 1)
   prove repeated.count_of(end - 1) == Int(repeated.has(end - 1))
-  prove repeated.count(label => label < end)
-    == repeated.count(label => label < end - 1) + repeated.count_of(end - 1)
 }
 
 pub proof fn reasons_are_mentioned(circuit: Circuit, known: [Bool?]) {

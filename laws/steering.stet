@@ -30,12 +30,6 @@ pub proof fn part_has_no_repeats(
   require are_independent(circuit, first, end, known), first <= part < end
 
   claim has_no_repeats(circuit, part, known)
-
-  prove every label in 0..known.size {
-    circuit.mention_count(part, label) <= circuit.mentions_in(first, end, label)
-  } by {
-    tallies.include(circuit, first, end, part, label)
-  }
 }
 
 // Fills the labels of `part` as `inner` does, and the rest as `outer` does.
@@ -86,13 +80,6 @@ pub proof fn splicing_changes_one_part(
       circuit.verdict(other, joined.fill(known)) == circuit.verdict(other, outer.fill(known))
     }
   } by {
-    prove every label in 0..known.size {
-      circuit.mention_count(part, label) + circuit.mention_count(other, label)
-        <= circuit.mentions_in(first, end, label)
-    } by {
-      tallies.include_both(circuit, first, end, part, other, label)
-    }
-
     outcomes.only_mentions_matter(circuit, other, known, joined, outer)
   }
 
@@ -168,9 +155,7 @@ pub proof fn raises(
   is_raised = count > 0 and first != skipped and circuit.verdict(first, known) is none
   own = toward(circuit, first, known, is_raised)
   rest = raising(circuit, first + 1, end, known, count - Int(is_raised), skipped)
-  prove raised == spliced(circuit, first, own, rest)
   raises(circuit, first + 1, end, known, count - Int(is_raised), skipped)
-  part_has_no_repeats(circuit, first, end, first, known)
   if circuit.verdict(first, known) is none { goes_either_way(circuit, first, known, is_raised) }
   outcomes.is_settled(circuit, first, known, own)
   splicing_changes_one_part(circuit, first, end, first, known, own, rest)

@@ -29,8 +29,6 @@ pub proof fn stands(circuit: Circuit, at: Int, known: [Bool?], fuller: [Bool?]) 
       stands(circuit, part, known, fuller)
     }
 
-    tallies.grow(circuit, first, end, known, fuller, true)
-    tallies.grow(circuit, first, end, known, fuller, false)
     tallies.are_bounded(circuit, first, end, fuller)
   }
 }
@@ -54,7 +52,6 @@ pub proof fn cited_agrees(circuit: Circuit, at: Int, known: [Bool?], label: Int)
       }
     } by {
       cited_agrees(circuit, part, known, label)
-      tallies.include(circuit, first, end, part, label)
     }
   }
 }
@@ -66,10 +63,8 @@ pub proof fn held_up_cites(circuit: Circuit, at: Int, known: [Bool?]) {
 
   claim any label in 0..known.size { circuit.cites(at, known, label) }
 
-  if circuit.nodes[at] is :mention(label) { prove circuit.cites(at, known, label) }
   if circuit.nodes[at] is :negation(part) { held_up_cites(circuit, part, known) }
   if circuit.nodes[at] is :at_least(_, first, end) {
-    tallies.are_bounded(circuit, first, end, known)
     prove every part in first..end {
       if circuit.verdict(part, known) is none {
         any label in 0..known.size { circuit.cites(at, known, label) }
@@ -91,7 +86,6 @@ pub proof fn stands_on_cited(circuit: Circuit, at: Int, known: [Bool?], other: [
 
   claim circuit.verdict(at, other) == circuit.verdict(at, known)
 
-  if circuit.nodes[at] is :mention(label) { prove circuit.cites(at, known, label) }
   if circuit.nodes[at] is :negation(part) { stands_on_cited(circuit, part, known, other) }
   if circuit.nodes[at] is :at_least(needed, first, end) {
     tallies.are_bounded(circuit, first, end, known)
@@ -102,8 +96,6 @@ pub proof fn stands_on_cited(circuit: Circuit, at: Int, known: [Bool?], other: [
       } by {
         stands_on_cited(circuit, part, known, other)
       }
-
-      tallies.grow(circuit, first, end, known, other, holds)
     }
   }
 }
@@ -126,18 +118,13 @@ pub proof fn only_cited_matter(
   claim circuit.verdict(at, one) == circuit.verdict(at, other)
 
   stands(circuit, at, known, one)
-  stands(circuit, at, known, other)
   if circuit.verdict(at, known) is not none { return }
-  if circuit.nodes[at] is :mention(label) { prove circuit.cites(at, known, label) }
   if circuit.nodes[at] is :negation(part) { only_cited_matter(circuit, part, known, one, other) }
   if circuit.nodes[at] is :at_least(_, first, end) {
-    tallies.are_bounded(circuit, first, end, known)
     prove every part in first..end {
       circuit.verdict(part, one) == circuit.verdict(part, other)
     } by {
       only_cited_matter(circuit, part, known, one, other)
     }
-
-    tallies.stay(circuit, first, end, one, other)
   }
 }
