@@ -88,7 +88,7 @@ A fact is *open* if it's unknown or contradictory, and a *filling* makes each op
 
 **The limit is 12 repeated labels,** which are those that the rule mentions more than once. A rule with more always gets the answer that the calls on answers would give, whatever the facts, and its shortcuts follow from that.
 
-Building and judging take linear time, and each repeated fact that's open doubles the time to judge, up to the limit. A part that's used twice is judged twice. `shortcuts` can take as long as judging twice for each fact that's asked about.
+Building takes time linear in the calls, and judging in the mentions. Each repeated fact that's open doubles the time to judge, up to the limit. A part that's used twice is judged twice. `shortcuts` can take as long as judging twice for each fact that's asked about.
 
 ## What's proved
 These hold however the calls on answers are nested, where each label has one truth. The laws are in proved.stet, and each call's own claims are in truth.stet.
