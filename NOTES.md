@@ -1,10 +1,11 @@
 # Notes
 
 ## Open questions
-None.
+- Which reason should a brief answer keep when either of two would do? If `a` and `b` are both yes, each is a needless reason for `a or b`, but leaving out both would break rule 3. For now they're left out one at a time, from the last to the first, each if it's needless among those that remain. So that answer is `yes (a: yes)`.
+- A brief answer may take as long as judging once for each reason, but on which facts? For now that means on the other reasons alone. That can be slower than on all the facts, since a repeated fact that's left out is open.
 
 ## Rules that must always hold
-The first four apply where each label has one truth. The first five hold for judged rules too, on both sides of the limit.
+The first four apply where each label has one truth. The first five hold for a kept rule's judged and brief answers too, on both sides of the limit.
 1. A yes or a no never rests on a fact that's missing or disputed.
 2. Filling in an unknown never reverses a definite answer.
 3. The facts given as the reason for a definite answer are enough to produce it alone. For a kept rule, that means judging it on them alone.
@@ -12,12 +13,14 @@ The first four apply where each label has one truth. The first five hold for jud
 5. De Morgan's laws hold for all four truth values, and both sides give the same reasons.
 6. Pooling never hides a disagreement or invents one, whatever order the reports come in.
 7. Within the limit of 12 repeated labels, a kept rule is yes or no exactly when every filling agrees, and every fact that it asks about can matter. A filling makes each unknown or contradictory fact yes or no, the same at every mention.
+8. A brief answer has the judged answer's truth, and gives no reason that the judged answer doesn't. Its reasons keep their order, and if it's held up, it has them all.
+9. A brief yes or no gives no needless reason: judged on just its other reasons, the rule doesn't give that truth.
 
 ## Other rules
 - `all` of nothing is yes, and `any` of nothing is no. Neither has reasons.
 - A threshold of zero or less is yes, and one above the number of parts is no. Neither has reasons.
 - A part that's given twice counts twice toward a threshold, and its facts are named once.
-- Reasons needn't be as few as possible, so someone who fails two conditions hears of both.
+- Reasons needn't be as few as possible, so someone who fails two conditions hears of both, unless the answer is brief. A brief answer has none to spare, but another choice of reasons may be shorter.
 - Labels are listed in the order of the parts that passed them on. `==` on answers ignores that order.
 - Two calls of `fact` that give one label different truths aren't pooled. They're two facts, and an answer may list the label once for each. The same goes for answers from before and after a report.
 - Pooling doesn't name the sources that disagreed.
