@@ -35,6 +35,10 @@ pub fn Rule.is_judged_whole(self) -> Bool { fillings.is_within_limit(Layout.of(@
 // asks about just those that can matter.
 pub fn Rule.judge(self, facts: Facts<Label>) -> Answer<Label> { facts.judge(Layout.of(@formula)) }
 
+// Returns the judged answer without its needless reasons. Those that remain give the same yes or no
+// alone, and wouldn't if any one were left out. An answer that's held up keeps all of its facts.
+pub fn Rule.brief(self, facts: Facts<Label>) -> Answer<Label> { facts.brief(Layout.of(@formula)) }
+
 // Resolving the fact `label` to `truth` would settle a rule as `outcome`. Both are yes or no.
 pub data Shortcut<Label: Key + Copy + Owned> { label: Label, truth: Truth, outcome: Truth }
 
@@ -73,6 +77,11 @@ fn Facts.judge(self, layout: Layout<Label>) -> Answer<Label> {
 
   proof judging.names_agree(layout.circuit, known)
   finding = fillings.judge(layout.circuit, @known_of(layout.labels))
+  @answer(finding.verdict, layout.labels_of(finding.labels))
+}
+
+fn Facts.brief(self, layout: Layout<Label>) -> Answer<Label> {
+  finding = brief.judge(layout.circuit, @known_of(layout.labels))
   @answer(finding.verdict, layout.labels_of(finding.labels))
 }
 

@@ -5,6 +5,7 @@ pub module
 part rule
 
 import printf
+import ./brief
 import ./fillings
 import ./formula { Formula }
 import ./laws/judging

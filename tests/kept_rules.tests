@@ -175,3 +175,97 @@ test "a chain of 50,000 labels asks only about the last, whichever side it grew 
   expect rule.judge(facts).explain() == "unknown (49999: unknown)"
   expect rule.shortcuts(facts).map(found => found.outcome) == [:yes, :no]
 }
+
+fn all_so(labels: [Str]) -> Rule<Text> { Rule.all(labels.map(label => is_so(label))) }
+
+fn all_yes(rule: Rule<Text>) -> Facts<Text> {
+  given(rule.labels().map(label => (label[..], Truth.yes)))
+}
+
+fn resident_or_veteran() -> Rule<Text> {
+  Rule.any([
+    all_so(["resident", "over65"]),
+    all_so(["resident", "low", "kids"]),
+    all_so(["resident", "low", "disabled"]),
+    all_so(["veteran", "disabled"]),
+  ])
+}
+
+test "a brief no leaves out the facts that made no difference, and changes nothing" {
+  rule = resident_or_veteran()
+  facts = given([("resident", :no), ("low", :no), ("kids", :no), ("veteran", :no)])
+  expect rule.brief(facts).explain() == "no (resident: no, veteran: no)"
+  expect rule.judge(facts).explain() == "no (resident: no, low: no, kids: no, veteran: no)"
+}
+
+test "a brief answer that's held up is the judged one" {
+  rule = resident_or_veteran()
+  var facts = given([("low", :yes), ("disabled", :yes), ("kids", :contradictory)])
+  expect rule.brief(facts).explain() == "unknown (resident: unknown, veteran: unknown)"
+
+  facts.report("veteran", :contradictory)
+  expect rule.brief(facts).explain() == "contradictory (resident: unknown, veteran: contradictory)"
+}
+
+test "a brief answer keeps the judged order, and combines like any other" {
+  rule = all_so(["resident", "kids", "low"]).or(is_so("low").and(is_so("resident")))
+  facts = all_yes(rule)
+  expect rule.judge(facts).explain() == "yes (resident: yes, kids: yes, low: yes)"
+  expect rule.brief(facts).explain() == "yes (resident: yes, low: yes)"
+  expect rule.brief(facts).and(fact("signed", :yes)).explain()
+    == "yes (resident: yes, low: yes, signed: yes)"
+}
+
+test "a brief answer keeps the reasons that make a dispute irrelevant" {
+  rule = low_income_resident()
+  var facts = all_yes(rule)
+  facts.resolve("married", :contradictory)
+  expect rule.judge(facts).explain() == "yes (resident: yes, joint_low: yes, own_low: yes)"
+  expect rule.brief(facts).explain() == "yes (resident: yes, joint_low: yes, own_low: yes)"
+}
+
+test "a fact that cancels out is a needless reason" {
+  rule = Rule.at_least(2, [is_so("a"), is_so("a").not(), is_so("b")])
+  facts = given([("a", :yes), ("b", :no)])
+  expect rule.judge(facts).explain() == "no (a: yes, b: no)"
+  expect rule.brief(facts).explain() == "no (b: no)"
+}
+
+test "a rule that no facts could change needs no reasons, unless it's beyond the limit" {
+  within = each_or_its_opposite(12)
+  expect within.brief(all_yes(within)).explain() == "yes"
+
+  beyond = each_or_its_opposite(13)
+  answer = beyond.brief(all_yes(beyond))
+  expect answer.truth == :yes and answer.settled_by() == numbered("x", 1, 13)
+}
+
+test "a brief answer keeps 1,000 reasons if it needs them all" {
+  labels = numbered("x", 1, 1_000)
+  rule = Rule.all(labels.map(label => is_so(label)))
+  answer = rule.brief(all_yes(rule))
+  expect answer.truth == :yes and answer.settled_by() == labels
+}
+
+test "of reasons that can stand in for each other, a brief answer keeps the earliest" {
+  either = is_so("a").or(is_so("b"))
+  expect either.brief(all_yes(either)).explain() == "yes (a: yes)"
+
+  two = Rule.at_least(2, [is_so("c"), is_so("b"), is_so("a")])
+  expect two.not().brief(all_yes(two)).explain() == "no (c: yes, b: yes)"
+
+  longer_first = all_so(["a", "b"]).or(is_so("c"))
+  expect longer_first.brief(all_yes(longer_first)).explain() == "yes (a: yes, b: yes)"
+}
+
+test "a fact that isn't a reason doesn't make one needless" {
+  m = is_so("m")
+  rule = is_so("a").or(is_so("b").and(m.or(m.not())))
+  expect rule.judge(given([("b", :yes)])).truth == :yes
+  expect rule.brief(given([("a", :yes), ("b", :yes)])).explain() == "yes (a: yes)"
+}
+
+test "a rule with no labels has a brief answer" {
+  expect all_so([]).brief(given([])).explain() == "yes"
+  expect all_so([]).not().brief(given([])).explain() == "no"
+}
