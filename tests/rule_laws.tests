@@ -1,7 +1,7 @@
 // Tries the rules that must always hold on kept rules, on both sides of the limit. These only
 // compare one judged answer with another, so they don't share the slow model's idea of judging.
 import random
-import truth { Facts, Rule, Truth }
+import truth { Fact, Facts, Rule, Truth }
 import ./rule_model { Shape, facts_of, fillings, label_count, tangled_shape }
 
 // Adds enough repeated labels to pass the limit, or else none. Their facts are yes.
@@ -57,8 +57,39 @@ test "clearing up what a rule asks about settles it, and clearing up only the re
   expect not fillings(truths, rest).any(way => rule.judge(facts_of(way)).truth.is_definite())
 }
 
+fn truth_on(rule: Rule<Int>, reasons: [Fact<Int>]) -> Truth {
+  var facts = Facts<Int>()
+  for reason in reasons { facts.report(reason.label, reason.truth) }
+  rule.judge(facts).truth
+}
+
+test "a brief answer has the judged truth, and just enough of its reasons, in their order" (
+  seed: u64,
+  is_judged_whole: Bool,
+) {
+  var rng = random.new(seed)
+  rule = drawn_rule(edit rng, is_judged_whole)
+  for _ in 0..8 {
+    facts = facts_of(drawn_truths(edit rng))
+    judged = rule.judge(facts)
+    brief = rule.brief(facts)
+    if not judged.truth.is_definite() {
+      expect brief.explain() == judged.explain()
+      continue
+    }
+
+    reasons = brief.reasons_in_order()
+    expect reasons == judged.reasons_in_order().filter(reason => brief.reasons.has(reason))
+    expect brief.truth == judged.truth and truth_on(rule, reasons) == judged.truth
+    for reason in reasons {
+      expect truth_on(rule, reasons.filter(other => other != reason)) == :unknown
+    }
+  }
+}
+
 fn expect_judged_alike(one: Rule<Int>, other: Rule<Int>, facts: Facts<Int>) {
   expect one.judge(facts).explain() == other.judge(facts).explain()
+  expect one.brief(facts).explain() == other.brief(facts).explain()
 }
 
 test "De Morgan's laws hold for kept rules, with the same reasons in the same order" (

@@ -144,12 +144,39 @@ fn Shape.model_shortcuts(self, truths: [Truth]) -> List<Shortcut<Int>> {
   shortcuts
 }
 
+// Looks at every reason again each time that it has left one out.
+fn Shape.model_brief(self, truths: [Truth]) -> Judged {
+  var brief = @model(truths)
+  if not brief.truth.is_definite() { return brief }
+
+  while brief.reasons.find_last_where(reason => @is_needless(brief, reason)) is some(at) {
+    _ = brief.reasons.remove(at)
+  }
+
+  brief
+}
+
+fn Shape.is_needless(self, judged: Judged, reason: Fact<Int>) -> Bool {
+  var others = List.filled(label_count + 13, Truth.unknown)
+  for other in judged.reasons {
+    if other != reason { others[other.label] = other.truth }
+  }
+
+  @model(others).truth == judged.truth
+}
+
 fn expect_as_modeled(shape: Shape, drawn: [Truth]) {
   truths = drawn + List.filled(13, Truth.yes)
   rule = shape.rule()
   expect rule.labels() == shape.labels()
   expect Judged.of(rule.judge(facts_of(truths))) == shape.model(truths)
   expect rule.shortcuts(facts_of(truths)) == shape.model_shortcuts(truths)
+}
+
+// Facts that aren't reasons are open here, so the model is too slow for 12 labels of padding.
+fn expect_brief_as_modeled(shape: Shape, drawn: [Truth]) {
+  truths = drawn + List.filled(13, Truth.yes)
+  expect Judged.of(shape.rule().brief(facts_of(truths))) == shape.model_brief(truths)
 }
 
 test "a judged rule gives the model's truth, reasons and shortcuts, in its order" (
@@ -215,6 +242,18 @@ test "so does a rule with parts that have no labels, or that no facts could chan
   var shapes: List<Shape> = [:at_least(u8(needed), [:all([]), :fact(0), :any([]), :fact(1)])]
   for _ in 0..3 {
     shapes = shapes.flat_map(shape => shape.wrappings())
-    for shape in shapes { expect_as_modeled(shape, truths) }
+    for shape in shapes {
+      expect_as_modeled(shape, truths)
+      expect_brief_as_modeled(shape, truths)
+    }
+  }
+}
+
+test "a brief answer is the model's, on both sides of the limit" (seed: u64) {
+  var rng = random.new(seed)
+  shape = tangled_shape(edit rng, label_count + rng.below(7))
+  truths = List.filled_by(label_count, _ => Truth.all[rng.below(6) % 4])  // Most are definite.
+  for count in [0, 13] {
+    expect_brief_as_modeled(:both(shape, :padding(count)), truths)
   }
 }
