@@ -1,7 +1,7 @@
 # Notes
 
 ## Open questions
-- Which reason should a brief answer keep when either of two would do? If `a` and `b` are both yes, each is a needless reason for `a or b`, but leaving out both would break rule 3. For now they're left out one at a time, from the last to the first, each if it's needless among those that remain. So that answer is `yes (a: yes)`.
+- Which reason should a brief answer keep when either of two would do? If `a` and `b` are both yes, each is a needless reason for `a or b`, but leaving out both would break rule 3. For now they're left out one at a time, each if it's needless among those that remain: first those that the rule mentions once, from last to first, and then the repeated ones likewise. So that answer is `yes (a: yes)`.
 - A brief answer may take as long as judging once for each reason, but on which facts? For now that means on the other reasons alone. That can be slower than on all the facts, since a repeated fact that's left out is open.
 
 ## Rules that must always hold

@@ -2,8 +2,7 @@
 import ./circuit { Circuit }
 import ./fillings { Finding }
 
-// Two reasons may each be needless only while the other is given, so they're left out one at a
-// time. The last goes first, so that the earlier of two such reasons stays.
+// Two reasons may each be needless only while the other is given, so they go one at a time.
 pub fn judge(circuit: Circuit, known: [Bool?]) -> Finding {
   require known.size == circuit.label_count
 
@@ -14,10 +13,17 @@ pub fn judge(circuit: Circuit, known: [Bool?]) -> Finding {
   var kept = List<Bool?>.filled(known.size, none)
   for label in full.labels { kept[label] = known[label] }
 
-  for label in reverse full.labels {
+  for label in in_trial_order(circuit, full.labels) {
     kept[label] = none
     if fillings.judged_verdict(circuit, kept) != full.verdict { kept[label] = known[label] }
   }
 
   Finding { verdict: full.verdict, labels: full.labels.filter(label => kept[label] is not none) }
+}
+
+// Goes from last to first, so that the earlier of two reasons stays. But repeated labels wait until
+// the end, since each one that's left out doubles the work of every later trial.
+fn in_trial_order(circuit: Circuit, labels: [Size]) -> List<Size> {
+  repeated = Set.of(circuit.repeated_labels())
+  labels.reversed().sorted_by(label => repeated.has(label))
 }

@@ -66,6 +66,22 @@ fn is_quick(name: Str, facts: Facts<Text>, expected: Truth, build: fn() -> Rule<
   answer.truth == expected and taken <= 1s
 }
 
+// Any one of 1,000 labels will do, and the 12 repeated labels after them make no difference.
+fn redundant_rule() -> Rule<Text> {
+  ys = List.filled_by(1_012, at => Rule<Text>.of("y{at}"))
+  Rule.any(ys[..1_000]).and(Rule.all(ys[1_000..].map(y => y.or(y.not()))))
+}
+
+// Every fact is yes, and a brief answer should keep `expected` of them.
+fn is_quick_in_brief(name: Str, rule: Rule<Text>, expected: Size) -> Bool {
+  facts = first_ys(rule.labels().size)
+  start = Clock.monotonic()
+  answer = rule.brief(facts)
+  taken = Clock.monotonic() - start
+  Console.print("{name}, in brief: {answer.reasons.size} reasons, in {taken.ms()} ms")
+  answer.truth == :yes and answer.reasons.size == expected and taken <= 1s
+}
+
 fn main() -> u8 {
   results = [
     is_quick("wide, held up", first_ys(0), :unknown, wide_rule),
@@ -77,6 +93,8 @@ fn main() -> u8 {
     is_quick("overruled", first_ys(0), :unknown, overruled_rule),
     is_quick("a chain with no repeats", first_ys(0), :unknown, () => chain(50_000, 50_000)),
     is_quick("a chain beyond the limit", first_ys(0), :unknown, () => chain(50_000, 25_000)),
+    is_quick_in_brief("a chain", chain(1_000, 1_000), 1_000),
+    is_quick_in_brief("redundant", redundant_rule(), 1),
   ]
 
   if results.has(false) { 1 } else { 0 }

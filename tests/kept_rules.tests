@@ -258,6 +258,12 @@ test "of reasons that can stand in for each other, a brief answer keeps the earl
   expect longer_first.brief(all_yes(longer_first)).explain() == "yes (a: yes, b: yes)"
 }
 
+test "but it keeps a repeated fact ahead of one that's mentioned once" {
+  rule = all_so(["low", "resident"]).or(all_so(["over65", "resident"]))
+  facts = given([("low", :no), ("resident", :no), ("over65", :no)])
+  expect rule.brief(facts).explain() == "no (resident: no)"
+}
+
 test "a fact that isn't a reason doesn't make one needless" {
   m = is_so("m")
   rule = is_so("a").or(is_so("b").and(m.or(m.not())))

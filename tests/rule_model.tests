@@ -149,11 +149,12 @@ fn Shape.model_brief(self, truths: [Truth]) -> Judged {
   var brief = @model(truths)
   if not brief.truth.is_definite() { return brief }
 
-  while brief.reasons.find_last_where(reason => @is_needless(brief, reason)) is some(at) {
-    _ = brief.reasons.remove(at)
+  loop {
+    needless = brief.reasons.filter(reason => @is_needless(brief, reason))
+    unrepeated = needless.filter(reason => @mentions().count(label => label == reason.label) == 1)
+    left_out = unrepeated.last() else needless.last() else return brief
+    brief.reasons.retain(reason => reason != left_out)
   }
-
-  brief
 }
 
 fn Shape.is_needless(self, judged: Judged, reason: Fact<Int>) -> Bool {
