@@ -1,0 +1,49 @@
+// What it means for a yes or a no to need each of its reasons.
+import ../circuit { Circuit }
+import ./judging
+import ./outcomes { judged }
+
+// What's known of these labels, with every other left open.
+pub spec fn only(known: [Bool?], labels: [Size]) -> [Bool?] {
+  opaque
+
+  claim result.size == known.size
+  claim every label in 0..known.size {
+    result[label] == if labels.has(label) { known[label] } else { none }
+  }
+
+  range_list(0, known.size).map(label => if labels.has(label) { known[label] } else { none })
+}
+
+pub spec fn without(known: [Bool?], left_out: Int) -> [Bool?] {
+  opaque
+
+  claim result.size == known.size
+  claim every label in 0..known.size {
+    result[label] == if label == left_out { none } else { known[label] }
+  }
+
+  range_list(0, known.size).map(label => if label == left_out { none } else { known[label] })
+}
+
+// Whether these facts give the verdict, and wouldn't if any one were left out.
+pub spec fn is_just_enough(circuit: Circuit, given: [Bool?], verdict: Bool?) -> Bool {
+  judged(circuit, given) == verdict and every label in 0..given.size {
+    given[label] is none or judged(circuit, without(given, label)) != verdict
+  }
+}
+
+// Leaving out one fact never makes another needless, so it's enough to try each once.
+pub proof fn stays_needed(circuit: Circuit, given: [Bool?], left_out: Int, holds: Bool) {
+  spec fewer = without(given, left_out)
+
+  require given.size == circuit.label_count
+
+  claim every label in 0..given.size {
+    if judged(circuit, without(given, label)) != holds {
+      judged(circuit, without(fewer, label)) != holds
+    }
+  } by {
+    judging.filling_in_keeps_a_verdict(circuit, without(fewer, label), without(given, label))
+  }
+}
