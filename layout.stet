@@ -8,6 +8,7 @@ pub type Layout<Label: Key + Copy + Owned> {
   pub readonly labels: List<Label>,
 }
   claim @labels.size == @circuit.label_count
+  claim @labels.all_distinct(label => label)
 
 pub fn Layout.of(whole: Formula<Label>) -> Layout<Label> {
   var labels = Set<Label>(), nodes = List<Node>()

@@ -10,6 +10,14 @@ pub proof fn equality_ignores_only_order(left: Answer<Int>, right: Answer<Int>) 
       and every reason: Fact<Int> { left.reasons.has(reason) == right.reasons.has(reason) })
 }
 
+// So a brief answer that's held up is unknown or contradictory just as the judged one is.
+pub proof fn reasons_decide_a_held_up_truth(left: Answer<Int>, right: Answer<Int>) {
+  require left.truth is :unknown | :contradictory
+  require every reason: Fact<Int> { left.reasons.has(reason) == right.reasons.has(reason) }
+
+  claim left.truth == right.truth
+}
+
 pub proof fn and_is_all_of_two(left: Answer<Int>, right: Answer<Int>) {
   claim left.and(right) == truth.all([left, right])
 }

@@ -69,10 +69,7 @@ fn Facts.judge(self, layout: Layout<Label>) -> Answer<Label> {
 
   claim result.truth.to_bool() == outcomes.judged(layout.circuit, known)
   claim every reason: Fact<Label> {
-    result.reasons.has(reason)
-      == (reason.truth == @truth_of(reason.label) and any number, label in layout.labels {
-        label == reason.label and repeats.names(layout.circuit, known, number)
-      })
+    result.reasons.has(reason) == @is_judged_reason(layout, reason)
   }
 
   proof judging.names_agree(layout.circuit, known)
@@ -81,8 +78,25 @@ fn Facts.judge(self, layout: Layout<Label>) -> Answer<Label> {
 }
 
 fn Facts.brief(self, layout: Layout<Label>) -> Answer<Label> {
+  spec known = layout.labels.map(label => @truth_of(label).to_bool())
+
+  claim result.truth.to_bool() == outcomes.judged(layout.circuit, known)
+  claim every reason in result.reasons { @is_judged_reason(layout, reason) }
+  claim if result.truth is :unknown | :contradictory {
+    every reason: Fact<Label> {
+      result.reasons.has(reason) == @is_judged_reason(layout, reason)
+    }
+  }
+
+  claim if result.truth is :yes | :no {
+    needing.is_just_enough(layout.circuit, result.known_of(layout.labels), result.truth.to_bool())
+  }
+
+  proof judging.names_agree(layout.circuit, known)
   finding = brief.judge(layout.circuit, @known_of(layout.labels))
-  @answer(finding.verdict, layout.labels_of(finding.labels))
+  answer = @answer(finding.verdict, layout.labels_of(finding.labels))
+  prove answer.known_of(layout.labels) == needing.only(known, finding.labels)
+  answer
 }
 
 fn Facts.known_of(self, labels: [Label]) -> List<Bool?> {
@@ -118,4 +132,19 @@ fn Facts.answer(self, verdict: Bool?, labels: [Label]) -> Answer<Label> {
 // Returns an answer that has this fact as its reason, and is yes if the fact is definite.
 fn Facts.as_reported(self, label: Label) -> Answer<Label> {
   if @truth_of(label) == :no { @get(label).not() } else { @get(label) }
+}
+
+// Whether the judged answer has to give this reason.
+spec fn Facts.is_judged_reason(self, layout: Layout<Label>, reason: Fact<Label>) -> Bool {
+  known = layout.labels.map(label => @truth_of(label).to_bool())
+  reason.truth == @truth_of(reason.label) and any number, label in layout.labels {
+    label == reason.label and repeats.names(layout.circuit, known, number)
+  }
+}
+
+// What's known of each label from the answer's reasons alone.
+spec fn Answer.known_of(self, labels: [Label]) -> [Bool?] {
+  labels.map(label => {
+    if @cites(label, :yes) { some(true) } else if @cites(label, :no) { some(false) } else { none }
+  })
 }

@@ -9,6 +9,7 @@ import ./brief
 import ./fillings
 import ./formula { Formula }
 import ./laws/judging
+import ./laws/needing
 import ./laws/order { followed_by }
 import ./laws/outcomes
 import ./laws/repeats
