@@ -78,6 +78,7 @@ fn main() {
 | `a.and(b)`, `a.or(b)`, `a.not()`, `Rule.all(parts)`, `Rule.any(parts)`, `Rule.at_least(n, parts)` | A rule made of others, which it shares and doesn't copy. |
 | `labels()` | Each label once, in order of first mention. |
 | `judge(facts)` | An ordinary answer, which is read and combined like any other. |
+| `brief(facts)` | The judged answer without its needless reasons. See [Brief answers](#brief-answers). |
 | `shortcuts(facts)` | Each way that one question could close the case: a `label`, the `truth` to resolve it to, and the `outcome`. They're in the order of the facts asked about, with yes before no. A settled rule has none. |
 | `is_judged_whole()` | Whether the rule is within the limit below. |
 
@@ -89,6 +90,29 @@ A fact is *open* if it's unknown or contradictory, and a *filling* makes each op
 **The limit is 12 repeated labels,** which are those that the rule mentions more than once. A rule with more always gets the answer that the calls on answers would give, whatever the facts, and its shortcuts follow from that.
 
 Building takes time linear in the calls, and judging in the mentions. Each repeated fact that's open doubles the time to judge, up to the limit. A part that's used twice is judged twice. `shortcuts` can take as long as judging twice for each fact that's asked about.
+
+## Brief answers
+A judged answer can give reasons that made no difference. `brief` leaves them out, which suits a decision letter.
+
+```stet
+import local/truth { Facts, Rule }
+
+fn main() {
+  resident = Rule<Text>.of("resident")
+  rule = Rule.any([resident.and(Rule.of("over65")), resident.and(Rule.of("low")), Rule.of("veteran")])
+
+  var facts = Facts<Text>()
+  for label in ["resident", "low", "veteran"] { facts.report(label, :no) }
+  Console.print(rule.judge(facts).explain())  // no (resident: no, low: no, veteran: no)
+  Console.print(rule.brief(facts).explain())  // no (resident: no, veteran: no)
+}
+```
+
+A reason is *needless* if the rule, judged on just the other reasons, still gives the same yes or no. A brief answer has the judged answer's truth, and the rest of its reasons in the same order. There may be none left. If the judged answer is held up, the brief one is the same.
+
+Where reasons can stand in for each other, enough of them stay to settle the rule. Repeated facts are preferred, and then earlier ones, so `a.or(b)` gives `yes (a: yes)` when both are yes. That isn't always the shortest choice, and overturning a brief answer's reasons may not overturn the decision.
+
+`brief` judges the rule once, and then once for each reason, on the others that remain. So it's quadratic in a rule with many reasons. A repeated fact that isn't among those others is open, and can double the time of that trial even if it was reported.
 
 ## What's proved
 These hold however the calls on answers are nested, where each label has one truth. The laws are in proved.stet, and each call's own claims are in truth.stet.
@@ -110,13 +134,15 @@ A kept rule is laid out as a list of nodes, and then judged. These hold for any 
 - Within the limit, it's yes or no exactly when every filling agrees. Otherwise it asks about every open fact that can matter, and no other.
 - Beyond the limit, each part is judged by itself.
 - On both sides of the limit, the first four laws above hold for it too. In particular, judging it on the reasons for a yes or a no gives the same truth.
+- On both sides of the limit, a brief answer has the judged answer's truth, and gives no reason that the judged answer doesn't. If it's held up, it gives them all.
+- Judging on just the reasons for a brief yes or no gives that truth, and doesn't if any one of them is left out.
 
 The proofs are checked for Int labels, and cover calls that don't run out of memory. A label of a recursive type can also run out of stack as it's hashed, compared or printed, if it's nested very deeply. They say nothing about how long a call takes. No rule is left to a check at run time.
 
 ## What's only tested
 - If no fact is used twice, each one that's asked about could tip the answer. That's compared with two-valued logic, on generated rules.
-- For kept rules: that one is built and laid out as it was written, that judging its parts by themselves matches the calls on answers, the order of its labels and reasons, and its shortcuts. Those are compared with a slow model in tests/rule_model.tests, which tries every filling. De Morgan's laws for kept rules are tested on generated ones.
+- For kept rules: that one is built and laid out as it was written, that judging its parts by themselves matches the calls on answers, the order of its labels and reasons, its shortcuts, the order of a brief answer's reasons, and which it keeps when it has a choice. Those are compared with a slow model in tests/rule_model.tests, which tries every filling. De Morgan's laws for kept rules are tested on generated ones.
 - The wording of `explain`, the order of its reasons, and that it's always one line. That's compared with a slow model in tests/model.tests, which checks the other calls too.
 - Text and record labels.
-- Speed: a list of 100,000 facts, and chains of 50,000 calls of each kind, which grow on the left, on the right or at both ends, finish within a test's time limit. In an optimized build, kept rules with 12 repeated labels and 200 mentions, and kept chains of 50,000 calls, are each built and judged within a second.
+- Speed: a list of 100,000 facts, and chains of 50,000 calls of each kind, which grow on the left, on the right or at both ends, finish within a test's time limit. In an optimized build, kept rules with 12 repeated labels and 200 mentions, and kept chains of 50,000 calls, are each built and judged within a second. Two rules with about 1,000 reasons each get a brief answer within a second.
 - The examples above run as written in a new project, where changing an answer's truth or reasons doesn't compile.
