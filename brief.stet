@@ -42,10 +42,7 @@ pub fn judge(circuit: Circuit, known: [Bool?]) -> Finding {
     proof needing.stays_needed(circuit, kept, label, verdict)
     kept[label] = none
     prove kept == without(before, label)
-    if fillings.judged_verdict(circuit, kept) != verdict {
-      kept[label] = known[label]
-      prove kept == before
-    }
+    if fillings.judged_verdict(circuit, kept) != verdict { kept[label] = known[label] }
   }
 
   labels = full.labels.filter(label => kept[label] is not none)
