@@ -115,34 +115,41 @@ Where reasons can stand in for each other, enough of them stay to settle the rul
 `brief` judges the rule once, and then once for each reason, on the others that remain. So it's quadratic in a rule with many reasons. A repeated fact that isn't among those others is open, and can double the time of that trial even if it was reported.
 
 ## What's proved
-These hold however the calls on answers are nested, where each label has one truth. The laws are in proved.stet, and each call's own claims are in truth.stet.
+**Answers.** These laws hold however the calls on answers are nested, as long as each label has one truth. They're in proved.stet, and each call's own claims are in truth.stet.
 - A yes or a no never rests on a fact that's missing or disputed.
-- Filling in unknowns, or resolving contradictions, never changes a yes or a no.
+- Filling in unknowns, or resolving contradictions, never changes a yes or a no. A later report that disputes one of its reasons can still undo it.
 - The reasons for a yes or a no produce it alone, whether the other facts are unknown or anything else.
-- An answer that's held up names something to ask about. While the definite facts stand, clearing up all that it names settles it, and clearing up only others doesn't.
+- An answer that's held up names something to ask about. If no definite fact changes, clearing up all that it names settles it, and clearing up only others doesn't.
 - De Morgan's laws hold for all four values, for connectives, quantifiers and thresholds, with the same reasons on both sides.
 - With no contradictory facts there are no contradictory answers, so the same calls serve for three-valued truth.
-- Pooling never hides a disagreement or invents one, whatever order the reports come in.
+- `pool` and `Facts.report` never hide a disagreement or invent one, whatever order the reports come in.
 
-These hold for any answers, even where a label has two truths.
-- `reasons_in_order`, `settled_by`, `to_ask`, `missing` and `conflicting` go in the order of the parts. Each fact is listed once, where it was first passed on.
+These hold even where a label has two truths.
+- The calls on answers keep reasons in the order of the parts, and `reasons_in_order`, `settled_by`, `to_ask`, `missing` and `conflicting` list them that way. Each fact is listed once, where it was first passed on.
 - Two answers are `==` exactly when they have the same truth and the same reasons, in any order. So swapping the sides of `and` or `or` gives an equal answer.
-- Two facts that give one label different truths aren't pooled. They combine to the same truth as two facts with different labels would.
-- No call panics.
+- Two calls of `fact` that give one label different truths aren't pooled. They combine to the same truth as two facts with different labels would.
 
-A kept rule is laid out as a list of nodes, and then judged. These hold for any such list, but building the rule and laying it out are only tested. The claims are in rule.stet and laws/judging.stet.
-- Within the limit, it's yes or no exactly when every filling agrees. Otherwise it asks about every open fact that can matter, and no other.
-- Beyond the limit, each part is judged by itself.
-- On both sides of the limit, the first four laws above hold for it too. In particular, judging it on the reasons for a yes or a no gives the same truth.
-- On both sides of the limit, a brief answer has the judged answer's truth, and gives no reason that the judged answer doesn't. If it's held up, it gives them all.
-- Judging on just the reasons for a brief yes or no gives that truth, and doesn't if any one of them is left out.
+**Kept rules.** The package turns a rule into an internal form, and then judges that. The judging is proved, but that the form matches the rule you wrote is only tested. The claims are in rule.stet and laws/judging.stet.
+- With at most 12 repeated labels, a judged answer is yes or no exactly when every filling agrees. If it's held up, it asks about every open fact that can matter, and no other.
+- With more, each part is judged by itself.
 
-The proofs are checked for Int labels, and cover calls that don't run out of memory. A label of a recursive type can also run out of stack as it's hashed, compared or printed, if it's nested very deeply. They say nothing about how long a call takes. No rule is left to a check at run time.
+The rest hold however many labels are repeated.
+- The first four laws of answers hold for a judged answer too. In particular, judging the rule on just the reasons for a yes or a no gives the same truth.
+- A brief answer has the judged answer's truth, and gives no reason that the judged answer doesn't. If it's held up, it gives them all.
+- Judging the rule on just the reasons for a brief yes or no gives that truth, and doesn't if any one of them is left out.
+
+**No call panics,** on answers or on kept rules.
+
+**Where the proofs stop.**
+- Each is checked for one or two types of label: Int, or the demo's variant, or both.
+- If you combine a judged or brief answer with others, each call's own claims still hold, but the first four laws aren't proved of the combination.
+- They say nothing about time or memory. A small kept rule can use up memory if its parts share parts, many levels deep. A very deeply nested label can run out of stack as it's hashed, compared or printed.
 
 ## What's only tested
 - If no fact is used twice, each one that's asked about could tip the answer. That's compared with two-valued logic, on generated rules.
-- For kept rules: that one is built and laid out as it was written, that judging its parts by themselves matches the calls on answers, the order of its labels and reasons, its shortcuts, the order of a brief answer's reasons, and which it keeps when it has a choice. Those are compared with a slow model in tests/rule_model.tests, which tries every filling. De Morgan's laws for kept rules are tested on generated ones.
+- For kept rules: that the internal form matches the rule as it was written, that judging its parts by themselves matches the calls on answers, the order of its labels and reasons, its shortcuts, the order of a brief answer's reasons, and which it keeps when it has a choice. Those are compared with a slow model in tests/rule_model.tests, which tries every filling. De Morgan's laws for kept rules are tested on generated ones.
 - The wording of `explain`, the order of its reasons, and that it's always one line. That's compared with a slow model in tests/model.tests, which checks the other calls too.
 - Text and record labels.
-- Speed: a list of 100,000 facts, and chains of 50,000 calls of each kind, which grow on the left, on the right or at both ends, finish within a test's time limit. In an optimized build, kept rules with 12 repeated labels and 200 mentions, and kept chains of 50,000 calls, are each built and judged within a second. Two rules with about 1,000 reasons each get a brief answer within a second.
+- Combining a judged or brief answer with others, on a few examples.
+- Speed: a list of 100,000 facts, and chains of 50,000 calls of each kind, which grow on the left, on the right or at both ends, finish within a test's time limit. In an optimized build, kept rules with 12 repeated labels and 200 mentions, and kept chains of 50,000 calls, are each built and judged within a second. Two rules with about 1,000 reasons each get a brief answer within a second, but others of that size can take 20 seconds (see REVIEWS.md).
 - The examples above run as written in a new project, where changing an answer's truth or reasons doesn't compile.
