@@ -38,3 +38,45 @@ README.md or NOTES.md names each of these gaps. Each was tried, and could hurt a
 - Eleven shapes of chain, at 50,000 and 400,000 steps, and Int labels that differ only in their high bits. All took about linear time.
 - The same rule with 6, 12 and 13 repeated labels, to compare times.
 - A bad index planted in `shortcuts`, and a panic in `explain`, in a copy. `stet prove` reported both.
+
+## 2027-01-06, at 84939d4
+A second review, which looked where the one above didn't. One new bug was found, and it's about shipping. No wrong truth, reason or order was found, and no panic. The code hasn't changed, so the bug and the questions above still stand.
+
+### Bug: a program that calls `judge` or `brief` can't be released
+**Input.** Add the package to a new project, as README.md says to. Put the example from README.md's "Kept rules" or "Brief answers" in src/main.stet, unchanged, and release it.
+
+```sh
+stet new . tool empty
+stet add DIR local/truth
+# Copy the example to src/main.stet.
+stet release
+```
+
+**The right answer** is a release at out/main, as README.md's first example gets. SPEC.md asks for "a package that other programs import", and `stet release` is how they ship.
+
+**The program** was refused both times, with exit code 1 and no release. For "Kept rules", the errors are:
+
+```text
+deps/local.truth/layout.stet:42:30: error: unproved: This index may be out of range, and `must not panic` covers it. This is in package `local/truth`. Its author needs to fix it.
+deps/local.truth/rule.stet:76:13: error: unproved: This call may not satisfy a `require` clause, and `must not panic` covers it. This is in package `local/truth`. Its author needs to fix it.
+```
+
+"Brief answers" fails in another way, which fails the user's `stet prove` too:
+
+```text
+deps/local.truth/layout.stet:40: not proved: the proof obligation on laws/needing.stet:15 isn't proved. The search got stuck at laws/needing.stet:15.
+release: FAILED: the claim at deps/local.truth/layout.stet:40 isn't proved.
+```
+
+- One call of `judge`, or of `brief`, on a rule of one label is enough, with Text or Int labels. The demo fails like "Kept rules" once it's in a project of its own.
+- Both examples also fail with `--thorough`, and with `--fresh`. "Kept rules" already failed at 7691247, before there were brief answers.
+- A program that uses the calls on answers, `Facts`, `labels`, `is_judged_whole` and `shortcuts` is released.
+- The package's own `stet release` passes. So does `stet build` of each failing example, which then prints the right lines.
+
+### What was tried
+- Releasing a user's program: README.md's three examples, the demo, and each call that reads a kept rule by itself.
+- Judged and brief answers combined with other answers, which README.md says isn't proved. The first four rules in NOTES.md held for 2,000 random pairs of rules over four labels, on all 256 sets of facts. So did De Morgan's law for the brief answer of a negated `and`, with its order.
+- One rule, 200,000 steps deep, and a million facts, shared between threads. Rules that deep were also built in threads and tasks, and returned from `tasks.isolated`.
+- Chains of 40,000 calls whose answer is kept in a field, a list, a Map or an `edit` parameter. Each took a few milliseconds.
+- Optional, list, Decimal, Duration, `Truth` and `Fact` labels, labels of a megabyte, text with joiners, and an answer joined to itself. A JavaScript build gave the same answers on those, and on a rule 50,000 steps deep.
+- Other rules with 12 repeated labels and about 200 mentions, which took at most 0.3 s. With 12 open repeated labels and 50,000 mentions, judging takes 16 s, which README.md allows.
