@@ -9,7 +9,7 @@ cd "$project"
 stet new . tool empty
 stet add "$package" local/truth
 
-# Each of the README's examples prints what its comments say.
+# Each of the README's examples is proved and released, and prints what its comments say.
 awk '/^```$/ { file = "" } file { print > file } /^```stet$/ { file = "example" ++count ".txt" }' \
   "$package/README.md"
 
@@ -17,9 +17,15 @@ for example in example*.txt; do
   cp "$example" src/main.stet
   grep 'Console.print' src/main.stet | sed 's|.*  // ||' > expected.txt
   test -s expected.txt
-  stet run src/main.stet > printed.txt
+  stet prove
+  stet release
+  out/main > printed.txt
   diff expected.txt printed.txt
 done
+
+sed 's|^import truth|import local/truth|' "$package/demo/main.stet" > src/main.stet
+stet release
+out/main | grep 'The answer is yes'
 
 # The laws would mean nothing if a user could change an answer's truth or its reasons.
 expect_refused() {
