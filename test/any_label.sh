@@ -1,0 +1,68 @@
+#!/bin/sh
+# A user's release checks the package's generic code again, for their own type of label. So this
+# releases a program that makes every call, once for each kind of label.
+set -eu
+
+package=$PWD
+project=$(mktemp -d)
+trap 'rm -rf "$project"' EXIT
+cd "$project"
+stet new . tool empty
+stet add "$package" local/truth
+
+# Takes the top of the program, which declares Label, and two labels.
+expect_released() {
+  cat > src/main.stet <<STET
+import local/truth { Facts, Rule, Truth, fact }
+
+$1
+
+fn main() {
+  one: Label = $2
+  two: Label = $3
+  rule = Rule<Label>.of(one).or(Rule<Label>.of(one).and(Rule<Label>.of(two)))
+  Console.print("{rule.labels() == [one, two]} {rule.is_judged_whole()}")
+
+  var facts = Facts<Label>()
+  for found in rule.shortcuts(facts) {
+    Console.print("{found.label == one} {found.truth} {found.outcome}")
+  }
+
+  facts.report(one, :yes)
+  facts.resolve(two, Truth.of(true).pool(:unknown))
+  judged = rule.judge(facts)
+  brief = Rule.at_least(1, [rule.not()]).not().brief(facts)
+  Console.print("{judged.truth} {judged.settled_by() == [one, two]}")
+  Console.print("{brief == fact<Label>(one, facts.truth_of(one))}")
+
+  disputed = truth.pool<Label>(two, [:yes, :no]).or(facts.get(one).not())
+  open = truth.at_least(2, [truth.all([judged.and(brief)]), truth.any([disputed])])
+  Console.print("{open.to_ask() == open.missing() + open.conflicting()}")
+  Console.print("{open.reasons_in_order().size}")
+}
+STET
+
+  stet prove
+  stet release
+  out/main > printed.txt
+}
+
+expect_right() {
+  expect_released "$@"
+  printf '%s\n' 'true true' 'true yes yes' 'true no no' 'yes true' true true 1 | diff - printed.txt
+}
+
+expect_right 'type Label = Int' 1 2
+expect_right 'type Label = (Text, u8?)' '("a", none)' '("a", 1)'
+expect_right 'type Label = leaf | branch(List<Label>)' ':leaf' ':branch([:leaf])'
+expect_right 'data Label { name: Text, year: Int }' \
+  'Label { name: "a", year: 1 }' 'Label { name: "a", year: 2 }'
+
+# A user may ask for stricter checks.
+expect_right 'must not panic
+must terminate
+type Label = Text' '"a"' '"b"'
+
+# The prover treats () differently from other types. It has only one value, so the labels are equal.
+expect_right 'type Label = (Int, ())' '(1, ())' '(2, ())'
+expect_released 'type Label = ()' '()' '()'
