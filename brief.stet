@@ -11,7 +11,8 @@ pub fn judge(circuit: Circuit, known: [Bool?]) -> Finding {
   require known.size == circuit.label_count
 
   claim result.verdict == judged(circuit, known)
-  claim every label in result.labels { label < known.size and names(circuit, known, label) }
+  claim every label in result.labels { label < circuit.label_count }
+  claim every label in result.labels { names(circuit, known, label) }
   claim if result.verdict is none {
     every label in 0..known.size { result.labels.has(label) == names(circuit, known, label) }
   } else {

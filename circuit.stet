@@ -28,6 +28,10 @@ pub fn Circuit.new(take nodes: List<Node>, label_count: Size) -> Circuit {
   Circuit { nodes, label_count }
 }
 
+// Counts a walk's steps, and takes no memory. A user's `must terminate` can't draw on claims about
+// the circuit, but it does know that a list can't grow forever.
+type Visits = List<()>
+
 // Returns the label of every mention, from left to right.
 pub fn Circuit.mentions(self) -> List<Size> {
   claim every label in result { label < @label_count }
@@ -35,14 +39,16 @@ pub fn Circuit.mentions(self) -> List<Size> {
   claim every label: Size { result.has(label) == (@mention_count(0, label) > 0) }
 
   var found = List<Size>()
-  var pending: List<Size> = [0]
+  var pending: List<Size> = [0], visits = Visits()
   while pending.pop() is some(at) {
+    decreases Size.largest() - visits.size
     invariant every waiting in pending { waiting < @nodes.size }
     invariant every label: Size {
       found.count_of(label) + pending.sum(waiting => @mention_count(waiting, label))
         == @mention_count(0, label)
     }
 
+    visits.push(())
     match @nodes[at] {
       :mention(label) => found.push(label)
       :negation(part) => pending.push(part)
@@ -59,6 +65,33 @@ pub fn Circuit.mentions(self) -> List<Size> {
   }
 
   found
+}
+
+// Returns each of these labels once, in order of first appearance.
+pub fn Circuit.without_repeats(self, labels: [Size]) -> List<Size> {
+  proved require every label in labels { label < @label_count }
+
+  claim every label in result { label < @label_count }
+  claim every label: Size { result.has(label) == labels.has(label) }
+
+  var is_seen = List.filled(@label_count, false), found = List<Size>()
+  for at, label in labels {
+    invariant every other in found { other < @label_count }
+    invariant every other in 0..@label_count { is_seen[other] == found.has(other) }
+    invariant every other: Size { found.has(other) == labels[..at].has(other) }
+
+    if not is_seen[label] { found.push(label) }
+    is_seen[label] = true
+  }
+
+  found
+}
+
+// Returns each label once, in order of first mention.
+pub fn Circuit.labels(self) -> List<Size> {
+  claim every label in result { label < @label_count }
+
+  @without_repeats(@mentions())
 }
 
 // Returns the labels that are mentioned more than once.
@@ -129,14 +162,16 @@ pub fn Circuit.cited(self, known: [Bool?]) -> List<Size> {
 
   verdicts = @verdicts(known)
   var cited = List<Size>()
-  var pending: List<Size> = [0]
+  var pending: List<Size> = [0], visits = Visits()
   while pending.pop() is some(at) {
+    decreases Size.largest() - visits.size
     invariant every waiting in pending { waiting < @nodes.size }
     invariant every label: Size {
       @cites(0, known, label)
         == (cited.has(label) or any waiting in pending { @cites(waiting, known, label) })
     }
 
+    visits.push(())
     match @nodes[at] {
       :mention(label) => cited.push(label)
       :negation(part) => pending.push(part)

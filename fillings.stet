@@ -33,7 +33,7 @@ pub fn judge(circuit: Circuit, known: [Bool?]) -> Finding {
   proof outcomes.agree_with_a_verdict(circuit, known)
   plain = Finding {
     verdict: circuit.plain_verdict(known),
-    labels: without_repeats(circuit.cited(known)),
+    labels: circuit.without_repeats(circuit.cited(known)),
   }
 
   if plain.verdict is not none { return plain }
@@ -41,7 +41,7 @@ pub fn judge(circuit: Circuit, known: [Bool?]) -> Finding {
   if ways.agreed() is some(verdict) {
     proof repeats.reasons_are_mentioned(circuit, known)
     is_reason = ways.reasons()
-    labels = without_repeats(circuit.mentions()).filter(label => is_reason[label])
+    labels = circuit.without_repeats(circuit.mentions()).filter(label => is_reason[label])
     return Finding { verdict, labels }
   }
 
@@ -63,12 +63,6 @@ pub fn judged_verdict(circuit: Circuit, known: [Bool?]) -> Bool? {
 
   proof outcomes.agree_with_a_verdict(circuit, known)
   circuit.plain_verdict(known) else (try Fillings.of(circuit, known)).agreed()
-}
-
-fn without_repeats(labels: [Size]) -> List<Size> {
-  claim every label: Size { result.has(label) == labels.has(label) }
-
-  Set.of(labels).into_list()
 }
 
 // Filling number n makes `labels[at]` yes if n has bit `at`, and no otherwise.

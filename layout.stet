@@ -6,21 +6,23 @@ import ./formula { Formula }
 pub type Layout<Label: Key + Copy + Owned> {
   pub readonly circuit: Circuit,
   pub readonly labels: List<Label>,
-}
-  claim @labels.size == @circuit.label_count
-  claim @labels.all_distinct(label => label)
+} where labels.size == circuit.label_count
+  // This avoids `all_distinct`, which a user's release can't prove if their Label is ().
+  claim every at, label in @labels { not @labels[..at].has(label) }
 
 pub fn Layout.of(whole: Formula<Label>) -> Layout<Label> {
   var labels = Set<Label>(), nodes = List<Node>()
   var formulas: List<Formula<Label>> = [whole]
   while nodes.size < formulas.size {
+    decreases Size.largest() - nodes.size  // A list can't grow forever.
     invariant every at, node in nodes { node.fits(at, formulas.size, labels.size) }
 
     formula = copy formulas[nodes.size]
     match formula {
       :mention(label) => {
+        number = labels.position(label) else labels.size  // A new label gets the next number.
         labels.add(label)
-        nodes.push(:mention(labels.position(label) else panic("the label was just added")))
+        nodes.push(:mention(number))
       }
       :negation(part) => {
         nodes.push(:negation(formulas.size))
@@ -37,7 +39,7 @@ pub fn Layout.of(whole: Formula<Label>) -> Layout<Label> {
 }
 
 pub fn Layout.labels_of(self, numbers: [Size]) -> List<Label> {
-  proved require every number in numbers { number < @labels.size }
+  require every number in numbers { number < @labels.size }
 
   numbers.map(number => copy @labels[number])
 }

@@ -24,7 +24,7 @@ pub fn Rule.at_least(needed: Int, parts: [Rule<Label>]) -> Rule<Label> {
 // Returns each label once, in order of first mention.
 pub fn Rule.labels(self) -> List<Label> {
   layout = Layout.of(@formula)
-  layout.labels_of(Set.of(layout.circuit.mentions()).into_list())
+  layout.labels_of(layout.circuit.labels())
 }
 
 // Whether at most 12 labels are mentioned more than once. If not, each part is judged by itself.
@@ -100,27 +100,36 @@ fn Facts.brief(self, layout: Layout<Label>) -> Answer<Label> {
 }
 
 fn Facts.known_of(self, labels: [Label]) -> List<Bool?> {
+  claim result.size == labels.size
+
   labels.map(label => @truth_of(label).to_bool())
 }
 
 // Returns an answer whose reasons are the facts with these labels. They're all definite if there's
 // a verdict, and otherwise they're all open, so `and` passes every one of them on.
 fn Facts.answer(self, verdict: Bool?, labels: [Label]) -> Answer<Label> {
-  proved require every label in labels { @truth_of(label).is_definite() == (verdict is not none) }
-  proved require verdict is not none or not labels.is_empty()
+  spec are_fitting = (verdict is not none or not labels.is_empty())
+    and every label in labels { @truth_of(label).is_definite() == (verdict is not none) }
 
-  claim result.truth.to_bool() == verdict
-  claim every reason: Fact<Label> {
-    result.reasons.has(reason)
-      == (labels.has(reason.label) and reason.truth == @truth_of(reason.label))
+  claim if are_fitting { result.truth.to_bool() == verdict }
+  claim if are_fitting {
+    every reason: Fact<Label> {
+      result.reasons.has(reason)
+        == (labels.has(reason.label) and reason.truth == @truth_of(reason.label))
+    }
   }
 
-  var joined = Answer { truth: :yes, reasons: Set<Fact<Label>>() }
+  var joined = Answer<Label>.without_reasons(true)
   for at, label in labels {
-    invariant joined.truth != :no and (joined.truth == :yes) == (at == 0 or verdict is not none)
-    invariant every reason: Fact<Label> {
-      joined.reasons.has(reason)
-        == (labels[..at].has(reason.label) and reason.truth == @truth_of(reason.label))
+    invariant if are_fitting {
+      joined.truth != :no and (joined.truth == :yes) == (at == 0 or verdict is not none)
+    }
+
+    invariant if are_fitting {
+      every reason: Fact<Label> {
+        joined.reasons.has(reason)
+          == (labels[..at].has(reason.label) and reason.truth == @truth_of(reason.label))
+      }
     }
 
     joined = joined.and(@as_reported(label))

@@ -15,6 +15,10 @@ import ./laws/outcomes
 import ./laws/repeats
 import ./layout { Layout }
 
+// A user's release checks the generic code again for their own Label, and test/any_label.sh tries
+// that. It has to prove each guard without long claims, each `proved require`, and every step of a
+// function that builds a type with claims. So generic code keeps all of those short.
+
 // The claims only speak of calls that return, so a panic wouldn't break them.
 must not panic
 
@@ -108,6 +112,11 @@ pub fn fact<Label: Key + Copy + Owned>(label: Label, truth: Truth) -> Answer<Lab
   Answer { truth, reasons: Set.of([Fact { label, truth }]) }
 }
 
+// Its callers don't build the answer themselves, so a user's release needn't prove their steps.
+fn Answer.without_reasons(holds: Bool) -> Answer<Label> {
+  Answer { truth: Truth.of(holds), reasons: Set() }
+}
+
 // Returns the answer that separate reports of one fact give together. With none, it's unknown.
 pub fn pool<Label: Key + Copy + Owned>(label: Label, reports: [Truth]) -> Answer<Label> {
   claim result.truth.affirms() == any report in reports { report.affirms() }
@@ -139,20 +148,25 @@ pub fn Answer.and(take self, take other: Answer<Label>) -> Answer<Label> {
   claim result.listing()
     == followed_by((old self).passed_on(result.truth), (old other).passed_on(result.truth))
 
-  truth = both(@truth, other.truth)
   proof order.distinct_items_are_kept(other.listing())
+  proof order.putting_first(other.put_first, other.reasons.keys(), @listing())
+  proof order.putting_last(@put_first, @reasons.keys(), other.listing())
+  @joined(other)
+}
+
+// This is apart from `and`, so that a user's release needn't prove the claims there.
+fn Answer.joined(take self, take other: Answer<Label>) -> Answer<Label> {
+  truth = both(@truth, other.truth)
   if not @truth.accounts_for(truth) { return other }
   if not other.truth.accounts_for(truth) { return self }
 
   if other.is_worth_reusing(@reasons.size) {
-    proof order.putting_first(other.put_first, other.reasons.keys(), @listing())
     var reasons = other.reasons, put_first = other.put_first
     @add_reasons_to(edit reasons)
     put_first.append(@reasons_in_order().reversed())
     return Answer { truth, reasons, put_first }
   }
 
-  proof order.putting_last(@put_first, @reasons.keys(), other.listing())
   var reasons = @reasons
   other.add_reasons_to(edit reasons)
   Answer { truth, reasons, put_first: @put_first }
@@ -176,19 +190,25 @@ fn Answer.add_reasons_to(self, edit listed: Set<Fact<Label>>) {
   claim listed.keys() == followed_by((old listed).keys(), @listing())
   claim listed.size >= (old listed).size
 
-  spec start = listed.keys()
-  for at, reason in reverse @put_first {
-    invariant listed.keys() == followed_by(start, @put_first[at..].reversed())
-    invariant every known: Fact<Label> {
-      @reasons.has(known) or listed.has(known) == (old listed).has(known)
-    }
-
-    listed.add(reason)
-  }
-
-  prove listed.keys() == followed_by(start, @put_first.reversed())
+  proof order.keys_are_members(listed)
+  proof order.keys_are_members(@reasons)
+  proof order.adding_in_turn(listed.keys(), @put_first, @reasons.keys())
+  prove every reason in @put_first { @reasons.keys().has(reason) }
+  proof order.members_are_kept(listed.keys(), @put_first, @reasons.keys())
+  add_in_reverse(edit listed, @put_first)
   add_in_order(edit listed, @reasons)
-  proof order.adding_in_turn(start, @put_first, @reasons.keys())
+  proof order.keys_are_members(listed)
+}
+
+fn add_in_reverse<Label: Key + Copy + Owned>(edit listed: Set<Fact<Label>>, more: [Fact<Label>]) {
+  claim listed.keys() == followed_by((old listed).keys(), more.reversed())
+
+  for at in 0..more.size {
+    invariant listed.keys() == followed_by((old listed).keys(), more.reversed()[..at])
+
+    proof order.one_more((old listed).keys(), more.reversed(), at)
+    add_last(edit listed, more[more.size - 1 - at])
+  }
 }
 
 // The same as Set.add_all, whose claims don't give the order of the keys that it adds.
@@ -196,13 +216,28 @@ fn add_in_order<Label: Key + Copy + Owned>(edit listed: Set<Fact<Label>>, more: 
   claim listed.keys() == followed_by((old listed).keys(), more.keys())
   claim every reason: Fact<Label> {
     listed.has(reason) == ((old listed).has(reason) or more.has(reason))
+  } by {
+    // Only some labels need these, such as ().
+    order.keys_are_members(old listed)
+    order.keys_are_members(more)
+    order.keys_are_members(listed)
   }
 
   for at in 0..more.size {
     invariant listed.keys() == followed_by((old listed).keys(), more.keys()[..at])
 
-    listed.add(more.key_at(at))
+    proof order.one_more((old listed).keys(), more.keys(), at)
+    add_last(edit listed, more.key_at(at))
   }
+}
+
+// The same as Set.add, with a claim that spares the loops above a long search.
+fn add_last<Label: Key + Copy + Owned>(edit listed: Set<Fact<Label>>, reason: Fact<Label>) {
+  spec before = (old listed).keys()
+
+  claim listed.keys() == if before.has(reason) { before } else { before + [reason] }
+
+  listed.add(reason)
 }
 
 // The same as `any` of the two.
@@ -253,7 +288,7 @@ pub fn at_least<Label: Key + Copy + Owned>(
   if 0 < needed <= parts.size {
     join_agreeing(parts, truth)
   } else {
-    Answer { truth, reasons: Set() }
+    Answer<Label>.without_reasons(needed <= 0)
   }
 }
 
@@ -287,26 +322,28 @@ fn join_agreeing<Label: Key + Copy + Owned>(
   take parts: List<Answer<Label>>,
   whole: Truth,
 ) -> Answer<Label> {
-  proved require any part in parts { part.truth == whole }
-  proved require if whole == :unknown {
-    every part in parts { part.truth != :contradictory }
-  }
+  spec hides_no_dispute = whole != :unknown
+    or every part in old parts { part.truth != :contradictory }
 
-  claim result.truth == whole
+  claim if hides_no_dispute and any part in parts { part.truth == whole } { result.truth == whole }
+
   claim every reason: Fact<Label> {
     result.reasons.has(reason) == any part in parts { part.gives(reason, whole) }
   }
 
   claim result.listing() == followed_by([], all_passed_on(parts, whole))
 
-  var joined = Answer { truth: :yes, reasons: Set<Fact<Label>>() }
+  var joined = Answer<Label>.without_reasons(true)
   for at, part in take parts {
     spec done = (old parts)[..at]
 
     invariant joined.truth.accounts_for(whole)
       or (joined.truth == :yes and joined.reasons.is_empty())
-    invariant if any earlier in done { earlier.truth == whole } { joined.truth == whole }
-    invariant if whole == :unknown { joined.truth != :contradictory }
+    invariant if hides_no_dispute and any earlier in done { earlier.truth == whole } {
+      joined.truth == whole
+    }
+
+    invariant if hides_no_dispute and whole == :unknown { joined.truth != :contradictory }
     invariant every reason: Fact<Label> {
       joined.reasons.has(reason) == any earlier in done { earlier.gives(reason, whole) }
     }

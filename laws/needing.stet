@@ -9,10 +9,15 @@ pub spec fn only(known: [Bool?], labels: [Size]) -> [Bool?] {
 
   claim result.size == known.size
   claim every label in 0..known.size {
-    result[label] == if labels.has(label) { known[label] } else { none }
+    result[label] == if is_among(label, labels) { known[label] } else { none }
   }
 
-  range_list(0, known.size).map(label => if labels.has(label) { known[label] } else { none })
+  range_list(0, known.size).map(label => if is_among(label, labels) { known[label] } else { none })
+}
+
+// A list's `has` only takes a number that fits its items' type, and a proof's numbers needn't.
+pub spec fn is_among(label: Int, labels: [Size]) -> Bool {
+  any listed in labels { listed == label }
 }
 
 pub spec fn without(known: [Bool?], left_out: Int) -> [Bool?] {

@@ -4,6 +4,7 @@
 pub spec fn followed_by<T: Equal + Exact>(listed: [T], more: [T]) -> [T] {
   opaque
 
+  claim result.size >= listed.size
   claim every item in result { listed.has(item) or more.has(item) }
   claim every item in listed { result.has(item) }
   claim every item in more { result.has(item) }
@@ -12,6 +13,21 @@ pub spec fn followed_by<T: Equal + Exact>(listed: [T], more: [T]) -> [T] {
   last = more.last() else return listed
   before = followed_by(listed, more[..more.size - 1])
   if before.has(last) { before } else { before + [last] }
+}
+
+pub proof fn one_more<T: Equal + Exact>(listed: [T], more: [T], at: Int) {
+  spec before = followed_by(listed, more[..at])
+
+  require 0 <= at < more.size
+
+  claim followed_by(listed, more[..at + 1])
+    == if before.has(more[at]) { before } else { before + [more[at]] }
+}
+
+pub proof fn keys_are_members<T: Key + Copy>(set: Set<T>) {
+  claim every item: T { set.has(item) == set.keys().has(item) } by {
+    if set.position(item) is some(at) { prove set.keys()[at] == item }
+  }
 }
 
 pub proof fn in_two_steps<T: Equal + Exact>(listed: [T], first: [T], second: [T]) {
@@ -54,6 +70,16 @@ pub proof fn adding_in_turn<T: Equal + Exact>(listed: [T], log: [T], keys: [T]) 
     == followed_by(listed, log_then_keys(log, keys))
 
   regroup(listed, [], log.reversed())
+}
+
+// The log only changes the order.
+pub proof fn members_are_kept<T: Key + Copy>(listed: [T], log: [T], keys: [T]) {
+  require every item in log { keys.has(item) }
+
+  claim every item: T {
+    followed_by(followed_by(listed, log.reversed()), keys).has(item)
+      == (listed.has(item) or keys.has(item))
+  }
 }
 
 // What's added to the keys is listed last.
