@@ -3,6 +3,9 @@
 # releases a program that makes every call, once for each kind of label.
 set -eu
 
+# Releases use every core, and test/speed.sh is timing itself beside them.
+renice -n 19 $$
+
 package=$PWD
 project=$(mktemp -d)
 trap 'rm -rf "$project"' EXIT

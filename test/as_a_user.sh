@@ -2,6 +2,9 @@
 # Adds the package to a new project, as README.md says to, and uses it from there.
 set -eu
 
+# Releases use every core, and test/speed.sh is timing itself beside them.
+renice -n 19 $$
+
 package=$PWD
 project=$(mktemp -d)
 trap 'rm -rf "$project"' EXIT

@@ -4,5 +4,7 @@ set -eu
 
 folder=$(mktemp -d)
 trap 'rm -rf "$folder"' EXIT
-stet build speed/main.stet -o "$folder/speed"
-"$folder/speed"
+for program in speed/*.stet; do
+  stet build "$program" -o "$folder/speed"
+  "$folder/speed"
+done
