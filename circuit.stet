@@ -116,6 +116,31 @@ pub fn Circuit.repeated_labels(self) -> List<Size> {
   repeated.into_list()
 }
 
+// Returns the position of each node that has one of these labels under it, from last to first.
+pub fn Circuit.nodes_over(self, labels: [Size]) -> List<Size> {
+  claim every at in result { at < @nodes.size }
+  claim every at in 0..@nodes.size { result.has(at) == @is_over(at, labels) }
+  claim is_descending(result)
+
+  var is_found = List.filled(@nodes.size, false), found = List<Size>()
+  for at, node in reverse @nodes {
+    invariant every done in found { at <= done < @nodes.size }
+    invariant every done in at..@nodes.size { is_found[done] == @is_over(done, labels) }
+    invariant every done in at..@nodes.size { found.has(done) == is_found[done] }
+    invariant is_descending(found)
+
+    is_found[at] = match node {
+      :mention(label) => labels.has(label)
+      :negation(part) => is_found[part]
+      :at_least(_, first, end) => is_found[first..end].has(true)
+    }
+
+    if is_found[at] { found.push(at) }
+  }
+
+  found
+}
+
 // Returns what the whole comes to when each part is judged by itself, as the calls on answers do.
 pub fn Circuit.plain_verdict(self, known: [Bool?]) -> Bool? {
   require known.size == @label_count
@@ -125,30 +150,48 @@ pub fn Circuit.plain_verdict(self, known: [Bool?]) -> Bool? {
   @verdicts(known)[0]
 }
 
-fn Circuit.verdicts(self, known: [Bool?]) -> List<Bool?> {
+// Returns what each node comes to.
+pub fn Circuit.verdicts(self, known: [Bool?]) -> List<Bool?> {
   require known.size == @label_count
 
   claim result.size == @nodes.size
   claim every at, verdict in result { verdict == @verdict(at, known) }
 
   var verdicts = List<Bool?>.filled(@nodes.size, none)
-  for at, node in reverse @nodes {
+  for at in reverse 0..@nodes.size {
     invariant every done in at..@nodes.size { verdicts[done] == @verdict(done, known) }
 
-    verdicts[at] = match node {
-      :mention(label) => known[label]
-      :negation(part) => verdicts[part].map(holds => not holds)
-      :at_least(needed, first, end) => {
-        proof counts_are_tallies(self, first, end, known, verdicts[first..end])
-        threshold_verdict(needed, verdicts[first..end])
-      }
-    }
+    verdicts[at] = @verdict_by_parts(at, known, verdicts)
   }
 
   verdicts
 }
 
+// Returns what a node comes to, given the verdicts of the nodes after it.
+pub inline fn Circuit.verdict_by_parts(self, at: Size, known: [Bool?], verdicts: [Bool?]) -> Bool? {
+  require at < @nodes.size, known.size == @label_count, verdicts.size == @nodes.size
+
+  claim if every part in at + 1..@nodes.size { verdicts[part] == @verdict(part, known) } {
+    result == @verdict(at, known)
+  } by {
+    if @nodes[at] is :at_least(_, first, end) {
+      counts_are_tallies(self, first, end, known, verdicts[first..end])
+    }
+  }
+
+  match @nodes[at] {
+    :mention(label) => known[label]
+    :negation(part) => verdicts[part].map(holds => not holds)
+    :at_least(needed, first, end) => threshold_verdict(needed, verdicts[first..end])
+  }
+}
+
 fn threshold_verdict(needed: Int, parts: [Bool?]) -> Bool? {
+  // Most thresholds are an `or` or an `and`, and those are quicker without counting.
+  if parts is [one, other] and needed is 1 | 2 {
+    return if one == (needed == 1) or other == (needed == 2) { one } else { other }
+  }
+
   if parts.count(part => part == true) >= needed { return true }
   if parts.count(part => part != false) < needed { false } else { none }
 }
@@ -193,41 +236,35 @@ pub fn Circuit.cited(self, known: [Bool?]) -> List<Size> {
   cited
 }
 
-// Whether the whole comes to the same under both, however the open labels are filled. They have to
-// leave the same labels open, and none that's mentioned twice. Then each open part can go either
-// way whatever the others do, so any difference in what's left to decide can show.
-pub fn Circuit.leaves_the_same(self, one: [Bool?], other: [Bool?]) -> Bool {
-  require one.size == @label_count, other.size == @label_count
+// Whether a node comes to the same under two sets of verdicts, given whether the nodes after it do.
+pub inline fn Circuit.is_same_by_parts(
+  self,
+  at: Size,
+  left: [Bool?],
+  right: [Bool?],
+  is_same: [Bool],
+) -> Bool {
+  require at < @nodes.size, left.size == @nodes.size
+  require right.size == left.size, is_same.size == left.size
 
-  claim result == @is_alike(0, one, other)
-
-  left = @verdicts(one)
-  right = @verdicts(other)
-  var is_same = List.filled(@nodes.size, false)
-  for at, node in reverse @nodes {
-    invariant every done in at..@nodes.size { is_same[done] == @is_alike(done, one, other) }
-
-    is_same[at] = if left[at] is not none or right[at] is not none {
-      left[at] == right[at]
-    } else {
-      match node {
-        :mention(_) => true
-        :negation(part) => is_same[part]
-        :at_least(_, first, end) => {
-          proof counts_are_tallies(self, first, end, one, left[first..end])
-          proof counts_are_tallies(self, first, end, other, right[first..end])
-          parts_leave_the_same(left[first..end], right[first..end], is_same[first..end])
-        }
-      }
-    }
+  if left[at] is not none or right[at] is not none { return left[at] == right[at] }
+  match @nodes[at] {
+    :mention(_) => true
+    :negation(part) => is_same[part]
+    :at_least(_, first, end) =>
+      parts_leave_the_same(left[first..end], right[first..end], is_same[first..end])
   }
-
-  is_same[0]
 }
 
 // It doesn't matter which of a threshold's settled parts are yes, but only how many.
 fn parts_leave_the_same(one: [Bool?], other: [Bool?], is_same: [Bool]) -> Bool {
   require other.size == one.size, is_same.size == one.size
+
+  claim result
+    == (one.count(part => part == true) == other.count(part => part == true)
+      and every at in 0..one.size {
+        is_same[at] or (one[at] is not none and other[at] is not none)
+      })
 
   for at in 0..one.size {
     if not is_same[at] and (one[at] is none or other[at] is none) { return false }
@@ -258,6 +295,24 @@ pub spec fn Circuit.mentions_in(self, first: Int, end: Int, label: Int) -> Int {
 
   if not 0 <= first < end <= @nodes.size { return 0 }
   @mention_count(first, label) + @mentions_in(first + 1, end, label)
+}
+
+// Whether the node mentions one of these labels.
+pub spec fn Circuit.is_over(self, at: Int, labels: [Size]) -> Bool {
+  decreases @nodes.size - at
+
+  if not 0 <= at < @nodes.size { return false }
+  match @nodes[at] {
+    :mention(label) => labels.has(label)
+    :negation(part) => @is_over(part, labels)
+    :at_least(_, first, end) => any part in first..end { @is_over(part, labels) }
+  }
+}
+
+pub spec fn is_descending(positions: [Size]) -> Bool {
+  every later in 0..positions.size {
+    every earlier in 0..later { positions[earlier] > positions[later] }
+  }
 }
 
 // What the node comes to when each part is judged by itself.
@@ -317,7 +372,7 @@ pub spec fn Circuit.is_alike(self, at: Int, one: [Bool?], other: [Bool?]) -> Boo
   }
 }
 
-proof fn counts_are_tallies(
+pub proof fn counts_are_tallies(
   circuit: Circuit,
   first: Int,
   end: Int,

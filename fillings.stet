@@ -1,21 +1,31 @@
 // Judges a circuit as a whole, by trying every way to fill its open repeated labels. That leaves no
 // open label that's mentioned twice, and then it's exact to judge each part by itself.
-import ./circuit { Circuit }
+import ./circuit { Circuit, is_descending }
 import ./laws/asking { holds_up, makes_a_difference, shows }
 import ./laws/mattering
 import ./laws/numbering { filling_of, is_bit_set, number_of }
 import ./laws/outcomes { Filling, is_judged_whole }
 import ./laws/repeats { partly }
+import ./laws/verdicts { differ_only_at, extends }
 
 // Each repeated label doubles the work.
 const max_repeated_labels = 12
 
+// Trying to settle fewer than 2^4 fillings at once would waste too much when it fails.
+const min_run_bits = 4
+
 pub fn is_within_limit(circuit: Circuit) -> Bool {
   claim result == is_judged_whole(circuit)
 
+  repeated_within_limit(circuit) is not none
+}
+
+fn repeated_within_limit(circuit: Circuit) -> List<Size>? {
+  claim (result is not none) == is_judged_whole(circuit)
+
   repeated = circuit.repeated_labels()
   proof repeats.are_counted(circuit, repeated, circuit.label_count)
-  repeated.size <= max_repeated_labels
+  if repeated.size <= max_repeated_labels { repeated } else { none }
 }
 
 // A verdict, and the labels that settled it or are holding it up, each once and in order.
@@ -66,7 +76,15 @@ pub fn judged_verdict(circuit: Circuit, known: [Bool?]) -> Bool? {
 }
 
 // Filling number n makes `labels[at]` yes if n has bit `at`, and no otherwise.
-type Fillings { circuit: read Circuit, known: [Bool?], labels: List<Size> }
+type Fillings {
+  circuit: read Circuit,
+  known: [Bool?],
+  labels: List<Size>,
+
+  // A filling can only change the nodes over `labels`. The rest keep their unfilled verdicts.
+  varied: List<Size>,
+  unfilled: List<Bool?>,
+}
   claim @known.size == @circuit.label_count and @labels.size <= max_repeated_labels
   claim every label in @labels { label < @known.size }
   claim @labels.all_distinct(label => label)
@@ -74,13 +92,23 @@ type Fillings { circuit: read Circuit, known: [Bool?], labels: List<Size> }
     @labels.has(label) == (@known[label] is none and @circuit.mention_count(0, label) > 1)
   }
 
+  claim is_descending(@varied) and every at in @varied { at < @circuit.nodes.size }
+  claim every at in 0..@circuit.nodes.size { @varied.has(at) == @circuit.is_over(at, @labels) }
+  claim @unfilled.size == @circuit.nodes.size
+  claim every at, verdict in @unfilled { verdict == @circuit.verdict(at, @known) }
+
 // Returns none if the circuit is beyond the limit, however few of its labels are open.
 fn Fillings.of(circuit: Circuit, known: [Bool?]) -> Fillings? {
   require known.size == circuit.label_count
 
-  if not is_within_limit(circuit) { return none }
-  labels = circuit.repeated_labels().filter(label => known[label] is none)
-  Fillings { circuit, known, labels }
+  labels = (try repeated_within_limit(circuit)).filter(label => known[label] is none)
+  Fillings {
+    circuit,
+    known,
+    labels,
+    varied: circuit.nodes_over(labels),
+    unfilled: circuit.verdicts(known),
+  }
 }
 
 fn Fillings.count(self) -> Int { 1 << @labels.size }
@@ -103,6 +131,37 @@ fn Fillings.filled(self, number: Int) -> List<Bool?> {
   filled
 }
 
+// Returns what each node comes to, once some or all of the labels are filled.
+fn Fillings.verdicts(self, filled: [Bool?]) -> List<Bool?> {
+  spec is_filling = differ_only_at(@labels, @known, filled)
+
+  require filled.size == @known.size
+
+  claim result.size == @circuit.nodes.size
+  claim if is_filling {
+    every at, verdict in result { verdict == @circuit.verdict(at, filled) }
+  }
+
+  prove every at in 0..@unfilled.size {
+    if is_filling and not @varied.has(at) { @unfilled[at] == @circuit.verdict(at, filled) }
+  } by {
+    verdicts.is_unaffected(@circuit, at, @labels, @known, filled)
+  }
+
+  var revised = copy @unfilled
+  for done, at in @varied {
+    invariant if is_filling {
+      every other, verdict in revised {
+        @varied[done..].has(other) or verdict == @circuit.verdict(other, filled)
+      }
+    }
+
+    revised[at] = @circuit.verdict_by_parts(at, filled, revised)
+  }
+
+  revised
+}
+
 // Returns the yes or the no that every filling gives, if there is one.
 fn Fillings.agreed(self) -> Bool? {
   claim result == outcomes.agreed(@circuit, @known)
@@ -110,12 +169,61 @@ fn Fillings.agreed(self) -> Bool? {
   proof every_way_is_tried(self)
   proof repeats.are_enough_to_settle(@circuit, @known, true)
   proof repeats.are_enough_to_settle(@circuit, @known, false)
-  first = try @circuit.plain_verdict(@filled(0))
-  for number in 1..@count() {
-    if @circuit.plain_verdict(@filled(number)) != first { return none }
+  first = try @verdicts(@filled(0))[0]
+  var number = 1
+  while number < @count() {
+    decreases @count() - number
+    invariant number > 0 and every done in 0..number { @circuit.verdict(0, @way(done)) == first }
+
+    low_bits = number.trailing_zeros()
+    if low_bits >= min_run_bits and @run_verdict(number, low_bits) == first {
+      number += 1 << low_bits
+    } else if @verdicts(@filled(number))[0] == first {
+      number += 1
+    } else {
+      return none
+    }
   }
 
   first
+}
+
+// The run of fillings from `start` differ only in the labels of its low bits. If the rule is
+// settled with those left open, they all give that verdict.
+fn Fillings.run_verdict(self, start: Int, low_bits: Int) -> Bool? {
+  require start >= 0, 0 <= low_bits <= @labels.size
+
+  claim if result is not none and start % (1 << low_bits) == 0 {
+    every number in start..start + (1 << low_bits) { @circuit.verdict(0, @way(number)) == result }
+  }
+
+  var shared = @filled(start)
+  for at in 0..low_bits {
+    invariant every done, label in @labels {
+      shared[label] == if done < at { none } else { some(is_bit_set(start, done)) }
+    }
+
+    invariant every other in 0..@known.size { @labels.has(other) or shared[other] == @known[other] }
+
+    shared[@labels[at]] = none
+  }
+
+  prove every number in start..start + (1 << low_bits) {
+    if start % (1 << low_bits) == 0 and @circuit.verdict(0, shared) is some(holds) {
+      @circuit.verdict(0, @way(number)) == holds
+    }
+  } by {
+    prove every at in low_bits..@labels.size {
+      is_bit_set(number, at) == is_bit_set(start, at)
+    } by {
+      numbering.runs_share_high_bits(start, low_bits, number, at)
+    }
+
+    prove extends(shared, @way(number))
+    verdicts.stands(@circuit, 0, shared, @way(number))
+  }
+
+  @verdicts(shared)[0]
 }
 
 // Returns whether each label is known, and is cited under some filling.
@@ -183,7 +291,7 @@ fn Fillings.mark_what_matters(self, number: Int, edit can_matter: [Bool]) {
   filled = @filled(number)
 
   // A label that's mentioned once can matter if it holds up what this filling leaves.
-  if @circuit.plain_verdict(filled) is none {
+  if @verdicts(filled)[0] is none {
     for label in @circuit.cited(filled) { can_matter[label] = true }
   }
 
@@ -199,8 +307,51 @@ fn Fillings.mark_what_matters(self, number: Int, edit can_matter: [Bool]) {
     if can_matter[label] or filled[label] == false { continue }
     var flipped = copy filled
     flipped[label] = false
-    can_matter[label] = not @circuit.leaves_the_same(filled, flipped)
+    can_matter[label] = not @leaves_the_same(filled, flipped)
   }
+}
+
+// Whether the whole comes to the same under two fillings, however the rest is filled. They leave
+// the same labels open, and none that's mentioned twice. So each open part can go either way
+// whatever the others do, and any difference in what's left to decide can show.
+fn Fillings.leaves_the_same(self, one: [Bool?], other: [Bool?]) -> Bool {
+  spec are_fillings =
+    differ_only_at(@labels, @known, one) and differ_only_at(@labels, @known, other)
+
+  require one.size == @known.size, other.size == @known.size
+
+  claim if are_fillings { result == @circuit.is_alike(0, one, other) }
+
+  prove every at in 0..@unfilled.size {
+    if are_fillings and not @varied.has(at) { @circuit.is_alike(at, one, other) }
+  } by {
+    verdicts.is_unaffected(@circuit, at, @labels, one, other)
+  }
+
+  left = @verdicts(one)
+  right = @verdicts(other)
+  var is_same = List.filled(@circuit.nodes.size, true)
+  for done, at in @varied {
+    invariant if are_fillings {
+      every node, same in is_same {
+        @varied[done..].has(node) or same == @circuit.is_alike(node, one, other)
+      }
+    }
+
+    proof if are_fillings and @circuit.nodes[at] is :at_least(_, first, end) {
+      circuit.counts_are_tallies(@circuit, first, end, one, left[first..end])
+      circuit.counts_are_tallies(@circuit, first, end, other, right[first..end])
+    }
+
+    prove if are_fillings {
+      every part in at + 1..is_same.size { is_same[part] == @circuit.is_alike(part, one, other) }
+    }
+
+    is_same[at] = @circuit.is_same_by_parts(at, left, right, is_same)
+    prove if are_fillings { is_same[at] == @circuit.is_alike(at, one, other) }
+  }
+
+  is_same[0]
 }
 
 // What `filled` returns.

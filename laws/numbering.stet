@@ -37,3 +37,17 @@ pub proof fn shifting_reads_a_bit(number: Int, at: Int) {
 
   if at > 0 { shifting_reads_a_bit(number / 2, at - 1) }
 }
+
+// The numbers in a run differ only in their lowest bits.
+pub proof fn runs_share_high_bits(start: Int, low_bits: Int, number: Int, at: Int) {
+  require 0 <= low_bits <= at, low_bits <= 12, start >= 0, start % (1 << low_bits) == 0
+  require start <= number < start + (1 << low_bits)
+
+  decreases low_bits
+
+  claim is_bit_set(number, at) == is_bit_set(start, at)
+
+  if low_bits > 0 {
+    runs_share_high_bits(start / 2, low_bits - 1, number / 2, at - 1)
+  }
+}

@@ -128,3 +128,33 @@ pub proof fn only_cited_matter(
     }
   }
 }
+
+pub spec fn differ_only_at(labels: [Size], one: [Bool?], other: [Bool?]) -> Bool {
+  other.size == one.size
+    and every label in 0..one.size { one[label] == other[label] or labels.has(label) }
+}
+
+pub proof fn is_unaffected(
+  circuit: Circuit,
+  at: Int,
+  labels: [Size],
+  one: [Bool?],
+  other: [Bool?],
+) {
+  require is_node(circuit, at, one), differ_only_at(labels, one, other)
+  require not circuit.is_over(at, labels)
+
+  decreases circuit.nodes.size - at
+
+  claim circuit.verdict(at, one) == circuit.verdict(at, other) and circuit.is_alike(at, one, other)
+
+  if circuit.nodes[at] is :negation(part) { is_unaffected(circuit, part, labels, one, other) }
+  if circuit.nodes[at] is :at_least(_, first, end) {
+    prove every part in first..end {
+      circuit.verdict(part, one) == circuit.verdict(part, other)
+        and circuit.is_alike(part, one, other)
+    } by {
+      is_unaffected(circuit, part, labels, one, other)
+    }
+  }
+}

@@ -224,6 +224,17 @@ test "so does a rule that's close to the limit, on either side" (seed: u64) {
   for count in 10..=12 { expect_as_modeled(:both(shape, :padding(count)), truths) }
 }
 
+// Every label is repeated, so there are enough fillings for a run of them to be settled at once.
+test "so does a rule that uses a block of conditions twice" (seed: u64) {
+  var rng = random.new(seed)
+  block = tangled_shape(edit rng, label_count)
+  other = if rng.below(2) == 0 { Shape.negation(block) } else { block }
+  shape = Shape.either(:both(block, :fact(rng.below(3))), :both(other, :fact(rng.below(3))))
+  truths = List.filled_by(label_count, _ => Truth.all[min(rng.below(8), 2)])  // Most are open.
+  expect_as_modeled(shape, truths)
+  expect_brief_as_modeled(shape, truths)
+}
+
 // Returns each way to wrap the shape in a call that adds no label.
 fn Shape.wrappings(self) -> List<Shape> {
   [
