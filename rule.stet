@@ -2,24 +2,64 @@
 part of truth
 
 // A rule over labels, which holds no facts. Copying one doesn't copy its parts.
-pub type Rule<Label: Key + Copy + Owned> { formula: Formula<Label> }
+pub type Rule<Label: Key + Copy + Owned> { formula: Formula<Label>, mentions: MentionCount }
+
+type MentionCount = Int where it >= 0
 
 // Returns the rule that one fact is yes.
-pub fn Rule.of(take label: Label) -> Rule<Label> { Rule { formula: :mention(label) } }
+pub fn Rule.of(take label: Label) -> Rule<Label> {
+  claim result.mention_count() == 1
 
-pub fn Rule.not(self) -> Rule<Label> { Rule { formula: @formula.not() } }
+  Rule { formula: :mention(label), mentions: 1 }
+}
 
-pub fn Rule.and(self, other: Rule<Label>) -> Rule<Label> { Rule.all([self, other]) }
+pub fn Rule.not(self) -> Rule<Label> {
+  claim result.mention_count() == @mention_count()
 
-pub fn Rule.or(self, other: Rule<Label>) -> Rule<Label> { Rule.any([self, other]) }
+  Rule { formula: @formula.not(), mentions: @mentions }
+}
 
-pub fn Rule.all(parts: [Rule<Label>]) -> Rule<Label> { Rule.at_least(parts.size, parts) }
+pub fn Rule.and(self, other: Rule<Label>) -> Rule<Label> {
+  claim result.has_mentions(@mention_count() + other.mention_count())
 
-pub fn Rule.any(parts: [Rule<Label>]) -> Rule<Label> { Rule.at_least(1, parts) }
+  Rule.all([self, other])
+}
+
+pub fn Rule.or(self, other: Rule<Label>) -> Rule<Label> {
+  claim result.has_mentions(@mention_count() + other.mention_count())
+
+  Rule.any([self, other])
+}
+
+pub fn Rule.all(parts: [Rule<Label>]) -> Rule<Label> {
+  claim result.has_mentions(parts.sum(part => part.mention_count()))
+
+  Rule.at_least(parts.size, parts)
+}
+
+pub fn Rule.any(parts: [Rule<Label>]) -> Rule<Label> {
+  claim result.has_mentions(parts.sum(part => part.mention_count()))
+
+  Rule.at_least(1, parts)
+}
 
 pub fn Rule.at_least(needed: Int, parts: [Rule<Label>]) -> Rule<Label> {
-  Rule { formula: Formula.threshold(needed, parts.map(part => part.formula)) }
+  claim result.has_mentions(parts.sum(part => part.mention_count()))
+
+  var mentions: MentionCount = 0
+  for at, part in parts {
+    invariant mentions == min(parts[..at].sum(done => done.mention_count()), Int.max_value())
+
+    mentions = mentions.saturating_add(part.mentions)
+  }
+
+  Rule { formula: Formula.threshold(needed, parts.map(part => part.formula)), mentions }
 }
+
+// Returns how many mentions the rule has, or the largest Int if it has more. A part that's used
+// twice counts twice. This takes constant time, so it can tell whether a rule is too large to
+// judge.
+pub fn Rule.mention_count(self) -> Int { @mentions }
 
 // Returns each label once, in order of first mention.
 pub fn Rule.labels(self) -> List<Label> {
@@ -141,6 +181,11 @@ fn Facts.answer(self, verdict: Bool?, labels: [Label]) -> Answer<Label> {
 // Returns an answer that has this fact as its reason, and is yes if the fact is definite.
 fn Facts.as_reported(self, label: Label) -> Answer<Label> {
   if @truth_of(label) == :no { @get(label).not() } else { @get(label) }
+}
+
+// Whether the rule's count is right for this many mentions.
+pub spec fn Rule.has_mentions(self, total: Int) -> Bool {
+  @mention_count() == min(total, 9_223_372_036_854_775_807)
 }
 
 // Whether the judged answer has to give this reason.

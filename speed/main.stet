@@ -82,6 +82,20 @@ fn is_quick_in_brief(name: Str, rule: Rule<Text>, expected: Size) -> Bool {
   answer.truth == :yes and answer.reasons.size == expected and taken <= 1s
 }
 
+// Each course needs its own pass, and the rules of the two before it.
+fn is_counted_quickly(course_count: Size) -> Bool {
+  start = Clock.monotonic()
+  var before = Rule<Text>.of("c0"), last = Rule<Text>.of("c1")
+  for at in 2..course_count {
+    before = replace(edit last, Rule.all([Rule.of("c{at}"), last, before]))
+  }
+
+  is_right = List.filled(course_count, last).all(rule => rule.mention_count() == Int.max_value())
+  taken = Clock.monotonic() - start
+  Console.print("{course_count} courses: built and counted in {taken.ms()} ms")
+  is_right and taken <= 1s
+}
+
 fn main() -> u8 {
   results = [
     is_quick("wide, held up", first_ys(0), :unknown, wide_rule),
@@ -95,6 +109,8 @@ fn main() -> u8 {
     is_quick("a chain beyond the limit", first_ys(0), :unknown, () => chain(50_000, 25_000)),
     is_quick_in_brief("a chain", chain(1_000, 1_000), 1_000),
     is_quick_in_brief("redundant", redundant_rule(), 1),
+    is_counted_quickly(100),
+    is_counted_quickly(100_000),
   ]
 
   if results.has(false) { 1 } else { 0 }

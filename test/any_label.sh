@@ -13,7 +13,7 @@ cd "$project"
 stet new . tool empty
 stet add "$package" local/truth
 
-# Takes the top of the program, which declares Label, and two labels.
+# Takes the top of the program, which declares Label, two labels, and any more lines for main.
 expect_released() {
   cat > src/main.stet <<STET
 import local/truth { Facts, Rule, Truth, fact }
@@ -24,7 +24,7 @@ fn main() {
   one: Label = $2
   two: Label = $3
   rule = Rule<Label>.of(one).or(Rule<Label>.of(one).and(Rule<Label>.of(two)))
-  Console.print("{rule.labels() == [one, two]} {rule.is_judged_whole()}")
+  Console.print("{rule.labels() == [one, two]} {rule.mention_count()} {rule.is_judged_whole()}")
 
   var facts = Facts<Label>()
   for found in rule.shortcuts(facts) {
@@ -42,6 +42,7 @@ fn main() {
   open = truth.at_least(2, [truth.all([judged.and(brief)]), truth.any([disputed])])
   Console.print("{open.to_ask() == open.missing() + open.conflicting()}")
   Console.print("{open.reasons_in_order().size}")
+  ${4-}
 }
 STET
 
@@ -52,13 +53,20 @@ STET
 
 expect_right() {
   expect_released "$@"
-  printf '%s\n' 'true true' 'true yes yes' 'true no no' 'yes true' true true 1 | diff - printed.txt
+  head -n 7 printed.txt > first.txt
+  printf '%s\n' 'true 3 true' 'true yes yes' 'true no no' 'yes true' true true 1 | diff - first.txt
 }
 
-expect_right 'type Label = Int' 1 2
+# Only labels that can be printed have explanations. These are written as they print.
+expect_explained() {
+  expect_right "$@" 'Console.print("{judged.explain()}; {rule.brief(facts).explain()}")'
+  test "$(tail -n +8 printed.txt)" = "yes ($2: yes, $3: yes); yes ($2: yes)"
+}
+
+expect_explained 'type Label = Int' 1 2
 expect_right 'type Label = (Text, u8?)' '("a", none)' '("a", 1)'
 expect_right 'type Label = leaf | branch(List<Label>)' ':leaf' ':branch([:leaf])'
-expect_right 'data Label { name: Text, year: Int }' \
+expect_explained 'data Label { name: Text, year: Int }' \
   'Label { name: "a", year: 1 }' 'Label { name: "a", year: 2 }'
 
 # A user may ask for stricter checks.

@@ -275,3 +275,43 @@ test "a rule with no labels has a brief answer" {
   expect all_so([]).brief(given([])).explain() == "yes"
   expect all_so([]).not().brief(given([])).explain() == "no"
 }
+
+test "every mention is counted, even where no facts could change the rule" {
+  a = is_so("a")
+  expect all_so([]).mention_count() == 0
+  expect a.not().not().mention_count() == 1
+  expect a.or(a.not()).mention_count() == 2
+  expect Rule.at_least(each(0, 4), [a, is_so("b"), a]).mention_count() == 3
+}
+
+// Each course after the first two needs its own pass, and the rules of the two before it.
+fn last_course(count: Int) -> Rule<Text> {
+  var rules: List<Rule<Text>> = [is_so("c0"), is_so("c1")]
+  for at in 2..count {
+    rules.push(Rule.all([is_so("c{at}"), rules[at - 1], rules[at - 2]]))
+  }
+
+  rules[count - 1]
+}
+
+test "a part that's used twice is counted twice, without being visited" {
+  expect last_course(6).mention_count() == 15
+  expect last_course(37).mention_count() == 48_315_633
+  expect last_course(100).mention_count() == 9_223_372_036_854_775_807
+  expect last_course(6).judge(all_yes(last_course(6))).explain()
+    == "yes (c5: yes, c4: yes, c3: yes, c2: yes, c1: yes, c0: yes)"
+}
+
+test "a count is exact right up to its ceiling, and then stays there" {
+  ceiling = 9_223_372_036_854_775_807
+  var doubled = is_so("a"), almost = all_so([])
+  for _ in 1..63 {
+    doubled = doubled.and(doubled)
+    almost = almost.or(doubled)
+  }
+
+  full = almost.and(is_so("b"))
+  expect almost.mention_count() == ceiling - 1 and full.mention_count() == ceiling
+  expect full.or(is_so("c")).not().mention_count() == ceiling
+  expect Rule.at_least(each(0, 2, 4), [full, full, full]).mention_count() == ceiling
+}

@@ -170,6 +170,7 @@ fn expect_as_modeled(shape: Shape, drawn: [Truth]) {
   truths = drawn + List.filled(13, Truth.yes)
   rule = shape.rule()
   expect rule.labels() == shape.labels()
+  expect rule.mention_count() == shape.mentions().size
   expect Judged.of(rule.judge(facts_of(truths))) == shape.model(truths)
   expect rule.shortcuts(facts_of(truths)) == shape.model_shortcuts(truths)
 }
