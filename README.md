@@ -77,6 +77,7 @@ fn main() {
 | `Rule.of(label)` | The rule that one fact is yes. |
 | `a.and(b)`, `a.or(b)`, `a.not()`, `Rule.all(parts)`, `Rule.any(parts)`, `Rule.at_least(n, parts)` | A rule made of others, which it shares and doesn't copy. |
 | `labels()` | Each label once, in order of first mention. |
+| `mention_count()` | How many mentions it has, in constant time. A part that's used twice counts twice. A count past 9,223,372,036,854,775,807 is given as that number. |
 | `judge(facts)` | An ordinary answer, which is read and combined like any other. |
 | `brief(facts)` | The judged answer without its needless reasons. See [Brief answers](#brief-answers). |
 | `shortcuts(facts)` | Each way that one question could close the case: a `label`, the `truth` to resolve it to, and the `outcome`. They're in the order of the facts asked about, with yes before no. A settled rule has none. |
@@ -87,9 +88,11 @@ A fact is *open* if it's unknown or contradictory, and a *filling* makes each op
 2. Otherwise it's yes or no if every filling agrees. Its reasons are in order of first mention, and there may be none, as for `a.or(a.not())`.
 3. Otherwise it's held up by exactly the open facts that can matter: those that flip the result under some filling of the rest.
 
-**The limit is 12 repeated labels,** which are those that the rule mentions more than once. A rule with more always gets the answer that the calls on answers would give, whatever the facts, and its shortcuts follow from that.
+**The limit is 12 repeated labels,** which are those that the rule mentions more than once. A rule with more always gets the answer that the calls on answers would give, whatever the facts, and its shortcuts follow from that. Repeated labels count even if their facts are known. Stating a shared block of conditions just once can keep a rule within the limit, as in `basic.and(a.or(b))` in place of `basic.and(a).or(basic.and(b))`.
 
-Building takes time linear in the calls, and judging in the mentions. Each repeated fact that's open doubles the time to judge, up to the limit. A part that's used twice is judged twice. `shortcuts` can take as long as judging twice for each fact that's asked about.
+Building takes time linear in the calls, and judging in the mentions. Each repeated fact that's open can double the time to judge, up to the limit. `shortcuts` can take as long as judging twice for each fact that's asked about.
+
+**Judging takes roughly 100 to 130 bytes of memory for each mention,** and a part that's used twice is judged twice. So a small rule whose parts share parts can be huge. If each of 37 courses needs the two before it, the last has 48 million mentions, and takes nearly 5 GB. Every call that reads a rule, apart from `mention_count()`, goes through all of its mentions, so ask that first to turn a huge rule away. The calls on answers suit such rules, since a part's answer is worked out once however often it's used.
 
 ## Brief answers
 A judged answer can give reasons that made no difference. `brief` leaves them out, which suits a decision letter.
@@ -110,7 +113,7 @@ fn main() {
 
 A reason is *needless* if the rule, judged on just the other reasons, still gives the same yes or no. A brief answer has the judged answer's truth, and the rest of its reasons in the same order. There may be none left. If the judged answer is held up, the brief one is the same.
 
-Where reasons can stand in for each other, enough of them stay to settle the rule. Repeated facts are preferred, and then earlier ones, so `a.or(b)` gives `yes (a: yes)` when both are yes. That isn't always the shortest choice, and overturning a brief answer's reasons may not overturn the decision.
+Where reasons can stand in for each other, enough of them stay to settle the rule. Repeated facts are preferred, and then earlier ones, so `a.or(b)` gives `yes (a: yes)` when both are yes. That isn't always the shortest choice. A brief no may leave out a second ground for refusal, so overturning its reasons may not overturn the decision. The judged answer is there for that.
 
 `brief` judges the rule once, and then once for each reason, on the others that remain. So it's quadratic in a rule with many reasons. A repeated fact that isn't among those others is open, and can double the time of that trial even if it was reported.
 
@@ -137,19 +140,21 @@ The rest hold however many labels are repeated.
 - The first four laws of answers hold for a judged answer too. In particular, judging the rule on just the reasons for a yes or a no gives the same truth.
 - A brief answer has the judged answer's truth, and gives no reason that the judged answer doesn't. If it's held up, it gives them all.
 - Judging the rule on just the reasons for a brief yes or no gives that truth, and doesn't if any one of them is left out.
+- `Rule.of` counts one mention, and every other call that builds a rule counts the sum of its parts' counts, up to the ceiling.
 
 **No call panics,** on answers or on kept rules.
 
 **Where the proofs stop.**
-- Each is checked for one or two types of label: Int, or the demo's variant, or both.
+- Each is checked for a few types of label at most: Int, Text or the demo's variant.
 - If you combine a judged or brief answer with others, each call's own claims still hold, but the first four laws aren't proved of the combination.
-- They say nothing about time or memory. A small kept rule can use up memory if its parts share parts, many levels deep. A very deeply nested label can run out of stack as it's hashed, compared or printed.
+- They say nothing about time or memory. A very deeply nested label can run out of stack as it's hashed, compared or printed.
 
 ## What's only tested
 - If no fact is used twice, each one that's asked about could tip the answer. That's compared with two-valued logic, on generated rules.
 - For kept rules: that the internal form matches the rule as it was written, that judging its parts by themselves matches the calls on answers, the order of its labels and reasons, its shortcuts, the order of a brief answer's reasons, and which it keeps when it has a choice. Those are compared with a slow model in tests/rule_model.tests, which tries every filling. De Morgan's laws for kept rules are tested on generated ones.
 - The wording of `explain`, the order of its reasons, and that it's always one line. That's compared with a slow model in tests/model.tests, which checks the other calls too.
-- Text and record labels.
+- Other types of label, such as records.
 - Combining a judged or brief answer with others, on a few examples.
-- Speed: a list of 100,000 facts, and chains of 50,000 calls of each kind, which grow on the left, on the right or at both ends, finish within a test's time limit. In an optimized build, kept rules with 12 repeated labels and 200 mentions, and kept chains of 50,000 calls, are each built and judged within a second. Two rules with about 1,000 reasons each get a brief answer within a second, but others of that size can take 20 seconds (see REVIEWS.md).
-- The examples above run as written in a new project, where changing an answer's truth or reasons doesn't compile.
+- Speed: a list of 100,000 facts, and chains of 50,000 calls of each kind, which grow on the left, on the right or at both ends, finish within a test's time limit. In an optimized build, kept rules with 12 repeated labels and 200 mentions, and kept chains of 50,000 calls, are each built and judged within a second. Two rules with about 1,000 reasons each get a brief answer within a second, and a rule of 100,000 courses is built and counted within one.
+- Speed when a block of conditions is used twice: (all of 12 conditions, and any of 3,000 diagnoses) or (those conditions, and one more fact) gets a brief answer within 3 seconds. With 1,000 diagnoses and no facts, so do its shortcuts. That's timed on rules whose order, negations and facts are drawn.
+- That a user's program can be proved and released. The examples above and the demo are, as written, in a new project, where changing an answer's truth or reasons doesn't compile. So is a program that makes every call, for seven types of label, and with `must not panic` and `must terminate`.
