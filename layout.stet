@@ -7,8 +7,8 @@ pub type Layout<Label: Key + Copy + Owned> {
   pub readonly circuit: Circuit,
   pub readonly labels: List<Label>,
 } where labels.size == circuit.label_count
-  // This avoids `all_distinct`, which a user's release can't prove if their Label is ().
-  claim every at, label in @labels { not @labels[..at].has(label) }
+  // The key is wrapped, since a user's release can't prove this of a key that's just ().
+  claim @labels.all_distinct(label => some(label))
 
 pub fn Layout.of(whole: Formula<Label>) -> Layout<Label> {
   var labels = Set<Label>(), nodes = List<Node>()
@@ -35,6 +35,8 @@ pub fn Layout.of(whole: Formula<Label>) -> Layout<Label> {
     }
   }
 
+  // A user's release needs this step if their label has () in it.
+  prove labels.keys().all_distinct(label => some(label))
   Layout { circuit: Circuit(nodes, labels.size), labels: labels.into_list() }
 }
 

@@ -74,6 +74,8 @@ expect_right 'must not panic
 must terminate
 type Label = Text' '"a"' '"b"'
 
-# The prover treats () differently from other types. It has only one value, so the labels are equal.
+# The prover treats () differently from other types. By itself, it only makes one label.
 expect_right 'type Label = (Int, ())' '(1, ())' '(2, ())'
+expect_right 'data Label { tag: (), name: Text }' \
+  'Label { tag: (), name: "a" }' 'Label { tag: (), name: "b" }'
 expect_released 'type Label = ()' '()' '()'
