@@ -75,11 +75,7 @@ pub fn Circuit.without_repeats(self, labels: [Size]) -> List<Size> {
   claim every label: Size { result.has(label) == labels.has(label) }
 
   var is_seen = List.filled(@label_count, false), found = List<Size>()
-  for at, label in labels {
-    invariant every other in found { other < @label_count }
-    invariant every other in 0..@label_count { is_seen[other] == found.has(other) }
-    invariant every other: Size { found.has(other) == labels[..at].has(other) }
-
+  for label in labels {
     if not is_seen[label] { found.push(label) }
     is_seen[label] = true
   }
@@ -126,8 +122,6 @@ pub fn Circuit.nodes_over(self, labels: [Size]) -> List<Size> {
   for at, node in reverse @nodes {
     invariant every done in found { at <= done < @nodes.size }
     invariant every done in at..@nodes.size { is_found[done] == @is_over(done, labels) }
-    invariant every done in at..@nodes.size { found.has(done) == is_found[done] }
-    invariant is_descending(found)
 
     is_found[at] = match node {
       :mention(label) => labels.has(label)
@@ -158,11 +152,7 @@ pub fn Circuit.verdicts(self, known: [Bool?]) -> List<Bool?> {
   claim every at, verdict in result { verdict == @verdict(at, known) }
 
   var verdicts = List<Bool?>.filled(@nodes.size, none)
-  for at in reverse 0..@nodes.size {
-    invariant every done in at..@nodes.size { verdicts[done] == @verdict(done, known) }
-
-    verdicts[at] = @verdict_by_parts(at, known, verdicts)
-  }
+  for at in reverse 0..@nodes.size { verdicts[at] = @verdict_by_parts(at, known, verdicts) }
 
   verdicts
 }

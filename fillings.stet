@@ -219,7 +219,6 @@ fn Fillings.run_verdict(self, start: Int, low_bits: Int) -> Bool? {
       numbering.runs_share_high_bits(start, low_bits, number, at)
     }
 
-    prove extends(shared, @way(number))
     verdicts.stands(@circuit, 0, shared, @way(number))
   }
 
@@ -348,7 +347,6 @@ fn Fillings.leaves_the_same(self, one: [Bool?], other: [Bool?]) -> Bool {
     }
 
     is_same[at] = @circuit.is_same_by_parts(at, left, right, is_same)
-    prove if are_fillings { is_same[at] == @circuit.is_alike(at, one, other) }
   }
 
   is_same[0]

@@ -47,11 +47,7 @@ pub fn Rule.at_least(needed: Int, parts: [Rule<Label>]) -> Rule<Label> {
   claim result.has_mentions(parts.sum(part => part.mention_count()))
 
   var mentions: MentionCount = 0
-  for at, part in parts {
-    invariant mentions == min(parts[..at].sum(done => done.mention_count()), Int.max_value())
-
-    mentions = mentions.saturating_add(part.mentions)
-  }
+  for part in parts { mentions = mentions.saturating_add(part.mentions) }
 
   Rule { formula: Formula.threshold(needed, parts.map(part => part.formula)), mentions }
 }

@@ -193,11 +193,13 @@ fn Answer.add_reasons_to(self, edit listed: Set<Fact<Label>>) {
   proof order.keys_are_members(listed)
   proof order.keys_are_members(@reasons)
   proof order.adding_in_turn(listed.keys(), @put_first, @reasons.keys())
+
+  // Pruning only tries our own labels. A user's need the steps here and below that have comments.
   prove every reason in @put_first { @reasons.keys().has(reason) }
   proof order.members_are_kept(listed.keys(), @put_first, @reasons.keys())
   add_in_reverse(edit listed, @put_first)
   add_in_order(edit listed, @reasons)
-  proof order.keys_are_members(listed)
+  proof order.keys_are_members(listed)  // Now with the new keys.
 }
 
 fn add_in_reverse<Label: Key + Copy + Owned>(edit listed: Set<Fact<Label>>, more: [Fact<Label>]) {
@@ -206,7 +208,7 @@ fn add_in_reverse<Label: Key + Copy + Owned>(edit listed: Set<Fact<Label>>, more
   for at in 0..more.size {
     invariant listed.keys() == followed_by((old listed).keys(), more.reversed()[..at])
 
-    proof order.one_more((old listed).keys(), more.reversed(), at)
+    proof order.one_more((old listed).keys(), more.reversed(), at)  // What add_last does.
     add_last(edit listed, more[more.size - 1 - at])
   }
 }
@@ -219,14 +221,15 @@ fn add_in_order<Label: Key + Copy + Owned>(edit listed: Set<Fact<Label>>, more: 
   } by {
     // Only some labels need these, such as ().
     order.keys_are_members(old listed)
-    order.keys_are_members(more)
+    order.keys_are_members(more)  // What's added.
     order.keys_are_members(listed)
   }
 
   for at in 0..more.size {
+    // Stating this spares each user's release a search for it.
     invariant listed.keys() == followed_by((old listed).keys(), more.keys()[..at])
 
-    proof order.one_more((old listed).keys(), more.keys(), at)
+    proof order.one_more((old listed).keys(), more.keys(), at)  // What add_last does.
     add_last(edit listed, more.key_at(at))
   }
 }

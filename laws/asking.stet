@@ -75,7 +75,6 @@ proof fn flip_is_shown(circuit: Circuit, known: [Bool?], one: Filling, other: Fi
     return
   }
 
-  prove flipped == filled.with_item_at(label, false)
   if circuit.is_alike(0, filled, flipped) {
     mattering.alike_ends_the_same(circuit, 0, filled, flipped, one)
   }
