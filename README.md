@@ -157,4 +157,4 @@ The rest hold however many labels are repeated.
 - Combining a judged or brief answer with others, on a few examples.
 - Speed: a list of 100,000 facts, and chains of 50,000 calls of each kind, which grow on the left, on the right or at both ends, finish within a test's time limit. In an optimized build, kept rules with 12 repeated labels and 200 mentions, and kept chains of 50,000 calls, are each built and judged within a second. Two rules with about 1,000 reasons each get a brief answer within a second, and a rule of 100,000 courses is built and counted within one.
 - Speed when a block of conditions is used twice: (all of 12 conditions, and any of 3,000 diagnoses) or (those conditions, and one more fact) gets a brief answer within 3 seconds. With 1,000 diagnoses and no facts, so do its shortcuts. That's timed on rules whose order, negations and facts are drawn.
-- That a user's program can be proved and released. The examples above and the demo are, as written, in a new project, where changing an answer's truth or reasons doesn't compile. So is a program that makes every call, for eight types of label, and with `must not panic` and `must terminate`.
+- That a user's program can be proved and released. The examples above and the demo are, as written, in a new project, where changing an answer's truth or reasons doesn't compile. So is a program that makes every call, for eight types of label, and with `must not panic` and `must terminate`. Four of those types are in slow/more_labels.sh, which is run by hand.
