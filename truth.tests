@@ -71,6 +71,13 @@ test "each list keeps the order of the parts, and a repeat keeps its first place
   }
 }
 
+test "a fact that's put in front of a long list moves there, and is named once" {
+  many = List.filled_by(40, at => fact("f{at + 1}", :unknown))
+  answer = many[19].and(all(many).not()).or(fact("z", :unknown).or(many[0]))
+  rest = List.filled_by(40, at => "f{at + 1}").filter(label => label != "f20")
+  expect answer.truth == :unknown and answer.to_ask() == ["f20"] + rest + ["z"]
+}
+
 test "a label that's given two truths is two facts, which aren't pooled" {
   first = each(Truth.all)
   second = each(Truth.all.filter(truth => truth != first))
@@ -174,6 +181,17 @@ test "a dispute lasts until it's resolved, and a later report can reopen it" {
 
   facts.report("employed", :yes)
   expect facts.truth_of("employed") == :contradictory and facts.truth_of("adult") == :yes
+}
+
+test "an answer keeps the truth that its fact had when it was taken" {
+  var facts = Facts<Text>()
+  facts.report("a", :yes)
+  first = facts.get("a")
+  facts.report("a", :no)
+  second = facts.get("a")
+  expect first.explain() == "yes (a: yes)"
+  expect first.and(second).explain() == "contradictory (a: contradictory)"
+  expect first.or(second).explain() == "yes (a: yes)"
 }
 
 type Question = consents | lives_at(Text)

@@ -276,6 +276,73 @@ test "a rule with no labels has a brief answer" {
   expect all_so([]).not().brief(given([])).explain() == "no"
 }
 
+test "a reason is given as it was reported, whichever way the rule goes" {
+  rule = is_so("banned").not().and(is_so("adult"))
+  facts = given([("banned", :yes), ("adult", :no)])
+  expect rule.judge(facts).explain() == "no (banned: yes, adult: no)"
+  expect rule.brief(facts).explain() == "no (banned: yes)"
+  expect rule.not().judge(facts).explain() == "yes (banned: yes, adult: no)"
+  expect rule.not().brief(facts).explain() == "yes (banned: yes)"
+}
+
+test "a no that every filling agrees on has its reasons in order of first mention" {
+  married = is_so("married")
+  rule = married.or(is_so("own_low")).and(married.not().or(is_so("joint_low")))
+  facts = given([("joint_low", :no), ("own_low", :no)])
+  expect rule.judge(facts).explain() == "no (own_low: no, joint_low: no)"
+  expect rule.brief(facts).explain() == "no (own_low: no, joint_low: no)"
+  expect shortcuts(rule, facts) == []
+}
+
+test "of two repeated facts that can stand in for each other, a brief answer keeps the first" {
+  rule = is_so("a").or(is_so("b")).and(is_so("b").or(is_so("a")))
+  expect rule.judge(all_yes(rule)).explain() == "yes (a: yes, b: yes)"
+  expect rule.brief(all_yes(rule)).explain() == "yes (a: yes)"
+}
+
+test "a rule that a part with no labels refuses still gives the facts that agree" {
+  rule = is_so("a").and(is_so("b")).and(Rule.any([]))
+  expect rule.labels() == ["a", "b"] and rule.mention_count() == 2
+
+  both_no = given([("a", :no), ("b", :no)])
+  one_no = given([("a", :no)])
+  expect rule.judge(both_no).explain() == "no (a: no, b: no)"
+  expect rule.judge(one_no).explain() == "no (a: no)"
+  for facts in [all_yes(rule), given([])] { expect rule.judge(facts).explain() == "no" }
+  for facts in [both_no, one_no, all_yes(rule), given([])] {
+    expect rule.brief(facts).explain() == "no"
+  }
+}
+
+test "the least and greatest thresholds keep their mentions, and give no reasons" {
+  parts = [is_so("b"), is_so("a")]
+  facts = given([("a", :no), ("b", :no)])
+  least = Rule.at_least(Int.min_value(), parts)
+  greatest = Rule.at_least(Int.max_value(), parts)
+  expect least.judge(facts).explain() == "yes" and greatest.judge(facts).explain() == "no"
+  for rule in [least, greatest] {
+    expect rule.labels() == ["b", "a"] and rule.mention_count() == 2
+  }
+}
+
+test "stating a shared block just once keeps a rule within the limit" {
+  conditions = numbered("b", 0, 11)
+  basic = Rule.all(conditions.map(label => is_so(label)))
+  joint = is_so("married").and(is_so("joint_low"))
+  own = is_so("married").not().and(is_so("own_low"))
+  reported: List<Text> = conditions + ["joint_low", "own_low"]
+  facts = given(reported.map(label => (label[..], Truth.yes)))
+
+  twice = basic.and(joint).or(basic.and(own))
+  expect twice.mention_count() == 28 and not twice.is_judged_whole()
+  expect twice.judge(facts).explain() == "unknown (married: unknown)"
+  expect shortcuts(twice, facts) == ["married yes -> yes", "married no -> yes"]
+
+  once = basic.and(joint.or(own))
+  expect once.mention_count() == 16 and once.is_judged_whole()
+  expect once.judge(facts).truth == :yes and once.judge(facts).settled_by() == reported
+}
+
 test "every mention is counted, even where no facts could change the rule" {
   a = is_so("a")
   expect all_so([]).mention_count() == 0
