@@ -1,0 +1,112 @@
+// Keeps an answer's reasons in order.
+part of truth
+
+// Returns the reasons in the order of the parts that passed them on, which `reasons` may not keep.
+pub fn Answer.reasons_in_order(self) -> List<Fact<Label>> {
+  claim every reason: Fact<Label> { result.has(reason) == @reasons.has(reason) }
+  claim result.size == @reasons.size
+  claim result == @listing() and result.all_distinct(reason => reason)
+
+  proof order.distinct_items_are_kept(@reasons.keys())
+  proof order.adding_in_turn([], @put_first, @reasons.keys())
+  if @put_first.is_empty() { return @reasons.keys() }
+  var listed = Set<Fact<Label>>()
+  @add_reasons_to(edit listed)
+  listed.into_list()
+}
+
+// This is apart from `and`, so that a user's release needn't prove the claims there.
+fn Answer.joined(take self, take other: Answer<Label>) -> Answer<Label> {
+  truth = both(@truth, other.truth)
+  if not @truth.accounts_for(truth) { return other }
+  if not other.truth.accounts_for(truth) { return self }
+
+  if other.is_worth_reusing(@reasons.size) {
+    var reasons = other.reasons, put_first = other.put_first
+    @add_reasons_to(edit reasons)
+    put_first.append(@reasons_in_order().reversed())
+    return Answer { truth, reasons, put_first }
+  }
+
+  var reasons = @reasons
+  other.add_reasons_to(edit reasons)
+  Answer { truth, reasons, put_first: @put_first }
+}
+
+// Copying this many reasons costs about as much as keeping a log.
+const few_reasons = 32
+
+// Whether to put `added` reasons in front of this answer's, and not copy them. Repeats can make a
+// log outgrow its Set, and then one copy drops it.
+fn Answer.is_worth_reusing(self, added: Size) -> Bool {
+  @reasons.size > max(added, few_reasons) and @put_first.size + added <= 2 * @reasons.size
+}
+
+// Adds the reasons that `listed` lacks, in order.
+fn Answer.add_reasons_to(self, edit listed: Set<Fact<Label>>) {
+  claim every reason: Fact<Label> {
+    listed.has(reason) == ((old listed).has(reason) or @reasons.has(reason))
+  }
+
+  claim listed.keys() == followed_by((old listed).keys(), @listing())
+  claim listed.size >= (old listed).size
+
+  proof order.keys_are_members(listed)
+  proof order.keys_are_members(@reasons)
+  proof order.adding_in_turn(listed.keys(), @put_first, @reasons.keys())
+
+  // Pruning only tries our own labels. A user's need the steps here and below that have comments.
+  prove every reason in @put_first { @reasons.keys().has(reason) }
+  proof order.members_are_kept(listed.keys(), @put_first, @reasons.keys())
+  add_in_reverse(edit listed, @put_first)
+  add_in_order(edit listed, @reasons)
+  proof order.keys_are_members(listed)  // Now with the new keys.
+}
+
+fn add_in_reverse<Label: Key + Copy + Owned>(edit listed: Set<Fact<Label>>, more: [Fact<Label>]) {
+  claim listed.keys() == followed_by((old listed).keys(), more.reversed())
+
+  for at in 0..more.size {
+    invariant listed.keys() == followed_by((old listed).keys(), more.reversed()[..at])
+
+    proof order.one_more((old listed).keys(), more.reversed(), at)  // What add_last does.
+    add_last(edit listed, more[more.size - 1 - at])
+  }
+}
+
+// The same as Set.add_all, whose claims don't give the order of the keys that it adds.
+fn add_in_order<Label: Key + Copy + Owned>(edit listed: Set<Fact<Label>>, more: Set<Fact<Label>>) {
+  claim listed.keys() == followed_by((old listed).keys(), more.keys())
+  claim every reason: Fact<Label> {
+    listed.has(reason) == ((old listed).has(reason) or more.has(reason))
+  } by {
+    // Only some labels need these, such as ().
+    order.keys_are_members(old listed)
+    order.keys_are_members(more)  // What's added.
+    order.keys_are_members(listed)
+  }
+
+  for at in 0..more.size {
+    // Stating this spares each user's release a search for it.
+    invariant listed.keys() == followed_by((old listed).keys(), more.keys()[..at])
+
+    proof order.one_more((old listed).keys(), more.keys(), at)  // What add_last does.
+    add_last(edit listed, more.key_at(at))
+  }
+}
+
+// The same as Set.add, with a claim that spares the loops above a long search.
+fn add_last<Label: Key + Copy + Owned>(edit listed: Set<Fact<Label>>, reason: Fact<Label>) {
+  spec before = (old listed).keys()
+
+  claim listed.keys() == if before.has(reason) { before } else { before + [reason] }
+
+  listed.add(reason)
+}
+
+// The reasons, in the order that they're listed.
+pub spec fn Answer.listing(self) -> [Fact<Label>] {
+  opaque
+
+  order.log_then_keys(@put_first, @reasons.keys())
+}
