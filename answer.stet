@@ -7,10 +7,7 @@ pub data Fact<Label: Key + Copy + Owned> { label: Label, truth: Truth }
 pub type Answer<Label: Key + Copy + Owned> {
   pub readonly truth: Truth,
   pub readonly reasons: Set<Fact<Label>>,
-
-  // A Set only grows at its end, so this logs the reasons that have been put in front of the rest.
-  // The last entry is listed first.
-  put_first: List<Fact<Label>> = [],
+  put_first: List<Fact<Label>> = [],  // Only reason_order.stet uses this, and explains it.
 }
   claim every reason in @put_first { @reasons.has(reason) }
   claim @put_first.size <= 2 * @reasons.size

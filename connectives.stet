@@ -6,11 +6,10 @@ pub fn Answer.not(take self) -> Answer<Label> {
   claim result.truth == (old @truth).opposite() and identical(result.reasons, old @reasons)
   claim result.listing() == (old self).listing()
 
-  Answer { truth: @truth.opposite(), reasons: @reasons, put_first: @put_first }
+  Answer { ..self, truth: @truth.opposite() }
 }
 
-// The same as `all` of the two. It adds to the larger side's reasons in place, so that a long chain
-// takes linear time however it's nested.
+// The same as `all` of the two. A long chain takes linear time however it's nested.
 pub fn Answer.and(take self, take other: Answer<Label>) -> Answer<Label> {
   claim result.truth == both(old @truth, old other.truth)
   claim every reason: Fact<Label> {
@@ -21,10 +20,11 @@ pub fn Answer.and(take self, take other: Answer<Label>) -> Answer<Label> {
   claim result.listing()
     == followed_by((old self).passed_on(result.truth), (old other).passed_on(result.truth))
 
-  proof order.distinct_items_are_kept(other.listing())
-  proof order.putting_first(other.put_first, other.reasons.keys(), @listing())
-  proof order.putting_last(@put_first, @reasons.keys(), other.listing())
-  @joined(other)
+  proof merging_keeps_the_order(self, other)
+  truth = both(@truth, other.truth)
+  if not @truth.accounts_for(truth) { return other }
+  if not other.truth.accounts_for(truth) { return self }
+  @merged_with(other)
 }
 
 // The same as `any` of the two.

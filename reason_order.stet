@@ -1,4 +1,19 @@
-// Keeps an answer's reasons in order.
+// Keeps an answer's reasons in the order of the parts that passed them on.
+//
+// To merge two answers, the smaller one's reasons are added to the larger one's Set. That's what
+// keeps a long chain of calls linear. But a Set only grows at its end, which is the wrong place
+// when the smaller answer is on the left. So those reasons are also pushed onto a log, `put_first`,
+// last one first. An answer's order is then its log read backward, followed by the rest of its Set.
+//
+// If x is put in front of a large answer whose reasons are a, b, …, and then a in front of that:
+//
+//   reasons     put_first   order
+//   a b …                   a b …
+//   a b … x     x           x a b …
+//   a b … x     x a         a x b …
+//
+// A small answer, or one whose log has grown too long, is copied in order instead. Other code gets
+// the order from `reasons_in_order`, and other claims get it from `listing`.
 part of truth
 
 // Returns the reasons in the order of the parts that passed them on, which `reasons` may not keep.
@@ -15,12 +30,13 @@ pub fn Answer.reasons_in_order(self) -> List<Fact<Label>> {
   listed.into_list()
 }
 
+// Returns an answer with this one's reasons and then the other's. Both are yes, both are no, or
+// both are held up.
 // This is apart from `and`, so that a user's release needn't prove the claims there.
-fn Answer.joined(take self, take other: Answer<Label>) -> Answer<Label> {
-  truth = both(@truth, other.truth)
-  if not @truth.accounts_for(truth) { return other }
-  if not other.truth.accounts_for(truth) { return self }
+fn Answer.merged_with(take self, take other: Answer<Label>) -> Answer<Label> {
+  require @truth.accounts_for(other.truth)
 
+  truth = both(@truth, other.truth)
   if other.is_worth_reusing(@reasons.size) {
     var reasons = other.reasons, put_first = other.put_first
     @add_reasons_to(edit reasons)
@@ -109,4 +125,24 @@ pub spec fn Answer.listing(self) -> [Fact<Label>] {
   opaque
 
   order.log_then_keys(@put_first, @reasons.keys())
+}
+
+// Whichever Set `merged_with` adds to, the left side's reasons are listed before the right side's.
+proof fn merging_keeps_the_order<Label: Key + Copy + Owned>(
+  left: Answer<Label>,
+  right: Answer<Label>,
+) {
+  spec in_order = followed_by(left.listing(), right.listing())
+
+  claim followed_by([], right.listing()) == right.listing()
+  claim in_order
+    == order.log_then_keys(left.put_first, followed_by(left.reasons.keys(), right.listing()))
+  claim in_order == order.log_then_keys(
+    right.put_first + left.listing().reversed(),
+    followed_by(right.reasons.keys(), left.listing()),
+  )
+
+  order.distinct_items_are_kept(right.listing())
+  order.putting_first(right.put_first, right.reasons.keys(), left.listing())
+  order.putting_last(left.put_first, left.reasons.keys(), right.listing())
 }
