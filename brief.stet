@@ -7,7 +7,7 @@ import ./laws/outcomes { judged }
 import ./laws/repeats { names }
 
 // Two reasons may each be needless only while the other is given, so they go one at a time.
-pub fn judge(circuit: Circuit, known: [Bool?]) -> Finding {
+pub fn shortened_finding(circuit: Circuit, known: [Bool?]) -> Finding {
   require known.size == circuit.label_count
 
   claim result.verdict == judged(circuit, known)
@@ -19,7 +19,7 @@ pub fn judge(circuit: Circuit, known: [Bool?]) -> Finding {
     is_just_enough(circuit, only(known, result.labels), result.verdict)
   }
 
-  full = fillings.judge(circuit, known)
+  full = fillings.judged_finding(circuit, known)
   verdict = full.verdict else return full
 
   // A fact that isn't a reason mustn't stand in for one that is.

@@ -35,8 +35,8 @@ type Visits = List<()>
 // Returns the label of every mention, from left to right.
 pub fn Circuit.mentions(self) -> List<Size> {
   claim every label in result { label < @label_count }
-  claim every label: Size { result.count_of(label) == @mention_count(0, label) }
-  claim every label: Size { result.has(label) == (@mention_count(0, label) > 0) }
+  claim every label: Size { result.count_of(label) == @times_mentioned(0, label) }
+  claim every label: Size { result.has(label) == (@times_mentioned(0, label) > 0) }
 
   var found = List<Size>()
   var pending: List<Size> = [0], visits = Visits()
@@ -44,8 +44,8 @@ pub fn Circuit.mentions(self) -> List<Size> {
     decreases Size.largest() - visits.size
     invariant every waiting in pending { waiting < @nodes.size }
     invariant every label: Size {
-      found.count_of(label) + pending.sum(waiting => @mention_count(waiting, label))
-        == @mention_count(0, label)
+      found.count_of(label) + pending.sum(waiting => @times_mentioned(waiting, label))
+        == @times_mentioned(0, label)
     }
 
     visits.push(())
@@ -55,8 +55,10 @@ pub fn Circuit.mentions(self) -> List<Size> {
       :at_least(_, first, end) => for part in reverse first..end {
         invariant every waiting in pending { waiting < @nodes.size }
         invariant every label: Size {
-          found.count_of(label) + pending.sum(waiting => @mention_count(waiting, label))
-            == @mention_count(0, label) - @mention_count(at, label) + @mentions_in(part, end, label)
+          found.count_of(label) + pending.sum(waiting => @times_mentioned(waiting, label))
+            == @times_mentioned(0, label)
+              - @times_mentioned(at, label)
+              + @times_mentioned_in(part, end, label)
         }
 
         pending.push(part)
@@ -93,7 +95,7 @@ pub fn Circuit.labels(self) -> List<Size> {
 // Returns the labels that are mentioned more than once.
 pub fn Circuit.repeated_labels(self) -> List<Size> {
   claim every label in result { label < @label_count }
-  claim every label: Size { result.has(label) == (@mention_count(0, label) > 1) }
+  claim every label: Size { result.has(label) == (@times_mentioned(0, label) > 1) }
   claim result.all_distinct(label => label)
 
   mentions = @mentions()
@@ -265,7 +267,7 @@ fn parts_leave_the_same(one: [Bool?], other: [Bool?], is_same: [Bool]) -> Bool {
 
 // The claims above are written in terms of these definitions, which are each about the node `at`.
 
-pub spec fn Circuit.mention_count(self, at: Int, label: Int) -> Int {
+pub spec fn Circuit.times_mentioned(self, at: Int, label: Int) -> Int {
   decreases (@nodes.size - at, 0)
 
   claim result >= 0
@@ -273,18 +275,18 @@ pub spec fn Circuit.mention_count(self, at: Int, label: Int) -> Int {
   if not 0 <= at < @nodes.size { return 0 }
   match @nodes[at] {
     :mention(own) => Int(own == label)
-    :negation(part) => @mention_count(part, label)
-    :at_least(_, first, end) => @mentions_in(first, end, label)
+    :negation(part) => @times_mentioned(part, label)
+    :at_least(_, first, end) => @times_mentioned_in(first, end, label)
   }
 }
 
-pub spec fn Circuit.mentions_in(self, first: Int, end: Int, label: Int) -> Int {
+pub spec fn Circuit.times_mentioned_in(self, first: Int, end: Int, label: Int) -> Int {
   decreases (@nodes.size - first, 1)
 
   claim result >= 0
 
   if not 0 <= first < end <= @nodes.size { return 0 }
-  @mention_count(first, label) + @mentions_in(first + 1, end, label)
+  @times_mentioned(first, label) + @times_mentioned_in(first + 1, end, label)
 }
 
 // Whether the node mentions one of these labels.

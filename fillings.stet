@@ -31,7 +31,7 @@ fn repeated_within_limit(circuit: Circuit) -> List<Size>? {
 // A verdict, and the labels that settled it or are holding it up, each once and in order.
 pub data Finding { verdict: Bool?, labels: List<Size> }
 
-pub fn judge(circuit: Circuit, known: [Bool?]) -> Finding {
+pub fn judged_finding(circuit: Circuit, known: [Bool?]) -> Finding {
   require known.size == circuit.label_count
 
   claim every label in result.labels { label < circuit.label_count }
@@ -89,7 +89,7 @@ type Fillings {
   claim every label in @labels { label < @known.size }
   claim @labels.all_distinct(label => label)
   claim every label in 0..@known.size {
-    @labels.has(label) == (@known[label] is none and @circuit.mention_count(0, label) > 1)
+    @labels.has(label) == (@known[label] is none and @circuit.times_mentioned(0, label) > 1)
   }
 
   claim is_descending(@varied) and every at in @varied { at < @circuit.nodes.size }

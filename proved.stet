@@ -1,7 +1,7 @@
 // The laws that compare several calls. This file is only here for its proofs, and the package's
 // users can't import it.
 import ./laws/induction
-import ./laws/rules { Rule, ask, keeps_definite_facts }
+import ./laws/rules { Nesting, ask, keeps_definite_facts }
 import ./truth { Answer, Fact, Facts, Truth }
 
 pub proof fn equality_ignores_only_order(left: Answer<Int>, right: Answer<Int>) {
@@ -93,64 +93,68 @@ pub proof fn pooling_ignores_order_and_repeats(first: Truth, second: Truth, thir
   claim first.pool(first) == first
 }
 
-// A Rule has no cases for these two, so this is what makes the laws below cover them.
+// A Nesting has no cases for these two, so this is what makes the laws below cover them.
 pub proof fn quantifiers_are_thresholds(parts: [Answer<Int>]) {
   claim truth.all(parts) == truth.at_least(parts.size, parts)
   claim truth.any(parts) == truth.at_least(1, parts)
 }
 
 // The other facts may be unknown, or anything else.
-pub proof fn reasons_are_enough(rule: Rule, facts: Facts<Int>, others: Facts<Int>) {
-  spec answer = ask(rule, facts)
+pub proof fn reasons_are_enough(nesting: Nesting, facts: Facts<Int>, others: Facts<Int>) {
+  spec answer = ask(nesting, facts)
 
   claim if answer.truth is :yes | :no
       and every reason in answer.reasons { others.truth_of(reason.label) == reason.truth } {
-    ask(rule, others).truth == answer.truth
+    ask(nesting, others).truth == answer.truth
   } by {
-    induction.stands_on_reasons(rule, facts, others)
+    induction.stands_on_reasons(nesting, facts, others)
   }
 }
 
 // This holds even among contradictions, and covers resolving them too.
-pub proof fn filling_in_keeps_a_definite_answer(rule: Rule, before: Facts<Int>, after: Facts<Int>) {
-  spec answer = ask(rule, before)
+pub proof fn filling_in_keeps_a_definite_answer(
+  nesting: Nesting,
+  before: Facts<Int>,
+  after: Facts<Int>,
+) {
+  spec answer = ask(nesting, before)
 
   require keeps_definite_facts(before, after)
 
-  claim if answer.truth is :yes | :no { ask(rule, after).truth == answer.truth }
+  claim if answer.truth is :yes | :no { ask(nesting, after).truth == answer.truth }
 
-  induction.stands_on_definite_facts(rule, before, after)
+  induction.stands_on_definite_facts(nesting, before, after)
 }
 
-pub proof fn three_values_stay_three(rule: Rule, facts: Facts<Int>) {
+pub proof fn three_values_stay_three(nesting: Nesting, facts: Facts<Int>) {
   require every label: Int { facts.truth_of(label) != :contradictory }
 
-  claim ask(rule, facts).truth != :contradictory
+  claim ask(nesting, facts).truth != :contradictory
 }
 
-pub proof fn asking_settles_it(rule: Rule, before: Facts<Int>, after: Facts<Int>) {
-  spec answer = ask(rule, before)
+pub proof fn asking_settles_it(nesting: Nesting, before: Facts<Int>, after: Facts<Int>) {
+  spec answer = ask(nesting, before)
 
   require keeps_definite_facts(before, after)
 
   claim if answer.truth is :unknown | :contradictory
       and every reason in answer.reasons { after.truth_of(reason.label) is :yes | :no } {
-    ask(rule, after).truth is :yes | :no
+    ask(nesting, after).truth is :yes | :no
   } by {
-    induction.settles(rule, before, after)
+    induction.settles(nesting, before, after)
   }
 }
 
-pub proof fn nothing_else_settles_it(rule: Rule, before: Facts<Int>, after: Facts<Int>) {
-  spec answer = ask(rule, before)
+pub proof fn nothing_else_settles_it(nesting: Nesting, before: Facts<Int>, after: Facts<Int>) {
+  spec answer = ask(nesting, before)
 
   require keeps_definite_facts(before, after)
 
   claim if answer.truth is :unknown | :contradictory and every reason in answer.reasons {
     after.truth_of(reason.label) is :unknown | :contradictory
   } {
-    ask(rule, after).truth is :unknown | :contradictory
+    ask(nesting, after).truth is :unknown | :contradictory
   } by {
-    induction.stays_held_up(rule, before, after)
+    induction.stays_held_up(nesting, before, after)
   }
 }

@@ -83,7 +83,7 @@ pub data Shortcut<Label: Key + Copy + Owned> { label: Label, truth: Truth, outco
 pub fn Rule.shortcuts(self, facts: Facts<Label>) -> List<Shortcut<Label>> {
   layout = Layout.of(@formula)
   known = facts.known_of(layout.labels)
-  finding = fillings.judge(layout.circuit, known)
+  finding = fillings.judged_finding(layout.circuit, known)
   var shortcuts = List<Shortcut<Label>>()
   if finding.verdict is not none { return shortcuts }
 
@@ -109,7 +109,7 @@ fn Facts.judge(self, layout: Layout<Label>) -> Answer<Label> {
   }
 
   proof judging.names_agree(layout.circuit, known)
-  finding = fillings.judge(layout.circuit, @known_of(layout.labels))
+  finding = fillings.judged_finding(layout.circuit, @known_of(layout.labels))
   @answer(finding.verdict, layout.labels_of(finding.labels))
 }
 
@@ -129,7 +129,7 @@ fn Facts.brief(self, layout: Layout<Label>) -> Answer<Label> {
   }
 
   proof judging.names_agree(layout.circuit, known)
-  finding = brief.judge(layout.circuit, @known_of(layout.labels))
+  finding = brief.shortened_finding(layout.circuit, @known_of(layout.labels))
   answer = @answer(finding.verdict, layout.labels_of(finding.labels))
   prove answer.known_of(layout.labels) == needing.only(known, finding.labels)
   answer

@@ -70,7 +70,7 @@ proof fn flip_is_shown(circuit: Circuit, known: [Bool?], one: Filling, other: Fi
   claim shows(circuit, known, filled, label)
 
   flipped = partly(circuit, known, other)
-  if circuit.mention_count(0, label) <= 1 {
+  if circuit.times_mentioned(0, label) <= 1 {
     mattering.what_matters_is_cited(circuit, filled, label)
     return
   }

@@ -48,7 +48,7 @@ pub spec fn Filling.differs_only_at(self, other: Filling, label: Int, label_coun
 pub spec fn is_judged_whole(circuit: Circuit) -> Bool { repeated_count(circuit) <= 12 }
 
 pub spec fn repeated_count(circuit: Circuit) -> Int {
-  range_list(0, circuit.label_count).count(label => circuit.mention_count(0, label) > 1)
+  range_list(0, circuit.label_count).count(label => circuit.times_mentioned(0, label) > 1)
 }
 
 // The verdict that a kept rule has to give.
@@ -108,7 +108,7 @@ pub proof fn only_mentions_matter(
 ) {
   require is_node(circuit, at, known)
   require every label in 0..known.size {
-    if known[label] is none and circuit.mention_count(at, label) > 0 {
+    if known[label] is none and circuit.times_mentioned(at, label) > 0 {
       one.yeses.has(label) == other.yeses.has(label)
     }
   }

@@ -11,7 +11,7 @@ pub spec fn partly(circuit: Circuit, known: [Bool?], filling: Filling) -> [Bool?
   claim result.size == known.size
   claim every label in 0..known.size {
     result[label]
-      == if known[label] is none and circuit.mention_count(0, label) > 1 {
+      == if known[label] is none and circuit.times_mentioned(0, label) > 1 {
         some(filling.yeses.has(label))
       } else {
         known[label]
@@ -19,7 +19,7 @@ pub spec fn partly(circuit: Circuit, known: [Bool?], filling: Filling) -> [Bool?
   }
 
   range_list(0, known.size).map(label => {
-    if circuit.mention_count(0, label) > 1 { filling.fill(known)[label] } else { known[label] }
+    if circuit.times_mentioned(0, label) > 1 { filling.fill(known)[label] } else { known[label] }
   })
 }
 
@@ -46,7 +46,7 @@ pub spec fn in_turn(circuit: Circuit, first: Filling, second: Filling) -> Fillin
 
   claim every label in 0..circuit.label_count {
     result.yeses.has(label)
-      == if circuit.mention_count(0, label) > 1 {
+      == if circuit.times_mentioned(0, label) > 1 {
         first.yeses.has(label)
       } else {
         second.yeses.has(label)
@@ -54,8 +54,8 @@ pub spec fn in_turn(circuit: Circuit, first: Filling, second: Filling) -> Fillin
   }
 
   Filling {
-    yeses: first.yeses.filter(label => circuit.mention_count(0, label) > 1)
-      + second.yeses.filter(label => circuit.mention_count(0, label) <= 1),
+    yeses: first.yeses.filter(label => circuit.times_mentioned(0, label) > 1)
+      + second.yeses.filter(label => circuit.times_mentioned(0, label) <= 1),
   }
 }
 
@@ -98,12 +98,14 @@ pub proof fn are_enough_to_settle(circuit: Circuit, known: [Bool?], holds: Bool)
 
 pub proof fn are_counted(circuit: Circuit, repeated: [Size], end: Size) {
   require repeated.all_distinct(label => label)
-  require every label: Size { repeated.has(label) == (circuit.mention_count(0, label) > 1) }
+  require every label: Size {
+    repeated.has(label) == (circuit.times_mentioned(0, label) > 1)
+  }
 
   decreases end
 
   claim repeated.count(label => label < end)
-    == range_list(0, end).count(label => circuit.mention_count(0, label) > 1)
+    == range_list(0, end).count(label => circuit.times_mentioned(0, label) > 1)
 
   if end == 0 { return }
   are_counted(circuit, repeated, end - 1)
@@ -114,11 +116,11 @@ pub proof fn reasons_are_mentioned(circuit: Circuit, known: [Bool?]) {
   require known.size == circuit.label_count
 
   claim every label in 0..known.size {
-    if is_reason(circuit, known, label) { circuit.mention_count(0, label) > 0 }
+    if is_reason(circuit, known, label) { circuit.times_mentioned(0, label) > 0 }
   } by {
     prove every filling: Filling {
       if circuit.cites(0, partly(circuit, known, filling), label) {
-        circuit.mention_count(0, label) > 0
+        circuit.times_mentioned(0, label) > 0
       }
     } by {
       verdicts.cited_agrees(circuit, 0, partly(circuit, known, filling), label)

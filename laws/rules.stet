@@ -1,28 +1,28 @@
 // Stands for every way that a caller could nest the package's calls, so that a law can speak of
-// whole rules. It's only here for proofs and tests.
+// all of them. It's only here for proofs and tests.
 import ../truth { Answer, Fact, Facts }
 
-pub type Rule =
+pub type Nesting =
   | fact(Int)
-  | negation(Rule)
-  | both(Rule, Rule)
-  | either(Rule, Rule)
-  | at_least(Int, List<Rule>)
+  | negation(Nesting)
+  | both(Nesting, Nesting)
+  | either(Nesting, Nesting)
+  | at_least(Int, List<Nesting>)
 
-// Answers a rule by making the real calls. `all` and `any` are calls of `at_least`.
-pub fn ask(rule: Rule, facts: Facts<Int>) -> Answer<Int> {
-  claim (result.truth == :yes) == is_met(rule, facts)
-  claim (result.truth != :no) == may_be_met(rule, facts)
+// Answers a nesting by making the real calls. `all` and `any` are calls of `at_least`.
+pub fn ask(nesting: Nesting, facts: Facts<Int>) -> Answer<Int> {
+  claim (result.truth == :yes) == is_met(nesting, facts)
+  claim (result.truth != :no) == may_be_met(nesting, facts)
   claim every reason: Fact<Int> {
     result.reasons.has(reason)
-      == (names(rule, facts, reason.label) and reason.truth == facts.truth_of(reason.label))
+      == (names(nesting, facts, reason.label) and reason.truth == facts.truth_of(reason.label))
   }
 
   claim every label: Int {
-    if names(rule, facts, label) { result.cites(label, facts.truth_of(label)) }
+    if names(nesting, facts, label) { result.cites(label, facts.truth_of(label)) }
   }
 
-  match rule {
+  match nesting {
     :fact(label) => facts.get(label)
     :negation(part) => ask(part, facts).not()
     :both(left, right) => ask(left, facts).and(ask(right, facts))
@@ -32,8 +32,8 @@ pub fn ask(rule: Rule, facts: Facts<Int>) -> Answer<Int> {
 }
 
 // Whether the answer is yes.
-pub spec fn is_met(rule: Rule, facts: Facts<Int>) -> Bool {
-  match rule {
+pub spec fn is_met(nesting: Nesting, facts: Facts<Int>) -> Bool {
+  match nesting {
     :fact(label) => facts.truth_of(label) == :yes
     :negation(part) => not may_be_met(part, facts)
     :both(left, right) => is_met(left, facts) and is_met(right, facts)
@@ -43,8 +43,8 @@ pub spec fn is_met(rule: Rule, facts: Facts<Int>) -> Bool {
 }
 
 // Whether the answer is anything but no.
-pub spec fn may_be_met(rule: Rule, facts: Facts<Int>) -> Bool {
-  match rule {
+pub spec fn may_be_met(nesting: Nesting, facts: Facts<Int>) -> Bool {
+  match nesting {
     :fact(label) => facts.truth_of(label) != :no
     :negation(part) => not is_met(part, facts)
     :both(left, right) => may_be_met(left, facts) and may_be_met(right, facts)
@@ -54,20 +54,20 @@ pub spec fn may_be_met(rule: Rule, facts: Facts<Int>) -> Bool {
 }
 
 // Whether the answer gives this label as a reason.
-pub spec fn names(rule: Rule, facts: Facts<Int>, label: Int) -> Bool {
-  match rule {
+pub spec fn names(nesting: Nesting, facts: Facts<Int>, label: Int) -> Bool {
+  match nesting {
     :fact(own) => own == label
     :negation(part) => names(part, facts, label)
-    :both(left, right) | :either(left, right) => (agree(left, rule, facts)
+    :both(left, right) | :either(left, right) => (agree(left, nesting, facts)
         and names(left, facts, label))
-      or (agree(right, rule, facts) and names(right, facts, label))
+      or (agree(right, nesting, facts) and names(right, facts, label))
     :at_least(needed, parts) => 0 < needed <= parts.size
-      and any part in parts { agree(part, rule, facts) and names(part, facts, label) }
+      and any part in parts { agree(part, nesting, facts) and names(part, facts, label) }
   }
 }
 
 // Whether both answers are yes, both are no, or both are held up.
-pub spec fn agree(part: Rule, whole: Rule, facts: Facts<Int>) -> Bool {
+pub spec fn agree(part: Nesting, whole: Nesting, facts: Facts<Int>) -> Bool {
   is_met(part, facts) == is_met(whole, facts)
     and may_be_met(part, facts) == may_be_met(whole, facts)
 }

@@ -1,11 +1,11 @@
-// Compares whole rules with two-valued logic, tried on every way that the open facts could go.
+// Compares nested calls with two-valued logic, tried on every way that the open facts could go.
 import ../truth { Truth }
 
 const label_count = 5
 
 type Label = Int where 0 <= it < label_count
 
-// A Rule whose labels often repeat, and whose thresholds are at most one outside their range.
+// A Nesting whose labels often repeat, and whose thresholds are at most one outside their range.
 type Shape =
   | fact(Label)
   | negation(Shape)
@@ -13,19 +13,19 @@ type Shape =
   | either(Shape, Shape)
   | at_least(u8, List<Shape>)
 
-fn Shape.to_rule(self, relabel: fn(Label) -> Int) -> Rule {
+fn Shape.to_nesting(self, relabel: fn(Label) -> Int) -> Nesting {
   match self {
     :fact(label) => :fact(relabel(label))
-    :negation(part) => :negation(part.to_rule(relabel))
-    :both(left, right) => :both(left.to_rule(relabel), right.to_rule(relabel))
-    :either(left, right) => :either(left.to_rule(relabel), right.to_rule(relabel))
+    :negation(part) => :negation(part.to_nesting(relabel))
+    :both(left, right) => :both(left.to_nesting(relabel), right.to_nesting(relabel))
+    :either(left, right) => :either(left.to_nesting(relabel), right.to_nesting(relabel))
     :at_least(pick, parts) =>
-      :at_least(Int(pick) % (parts.size + 2), parts.map(part => part.to_rule(relabel)))
+      :at_least(Int(pick) % (parts.size + 2), parts.map(part => part.to_nesting(relabel)))
   }
 }
 
-fn holds(rule: Rule, world: [Bool]) -> Bool {
-  match rule {
+fn holds(nesting: Nesting, world: [Bool]) -> Bool {
+  match nesting {
     :fact(label) => world[label]
     :negation(part) => not holds(part, world)
     :both(left, right) => holds(left, world) and holds(right, world)
@@ -64,14 +64,14 @@ test "a definite answer is right in every world, and its reasons produce it alon
   shape: Shape,
   truths: [Truth; label_count],
 ) {
-  rule = shape.to_rule(label => label)
-  answer = ask(rule, facts_of(truths))
+  nesting = shape.to_nesting(label => label)
+  answer = ask(nesting, facts_of(truths))
   verdict = answer.truth.to_bool() else return
-  expect possible_worlds(truths).all(world => holds(rule, world) == verdict)
+  expect possible_worlds(truths).all(world => holds(nesting, world) == verdict)
 
   var reasons_alone = Facts<Int>()
   for label in answer.settled_by() { reasons_alone.report(label, truths[label]) }
-  expect ask(rule, reasons_alone) == answer
+  expect ask(nesting, reasons_alone) == answer
 }
 
 test "if no fact is used twice, just those that could tip the answer are asked about" (
@@ -80,16 +80,16 @@ test "if no fact is used twice, just those that could tip the answer are asked a
 ) {
   // Each use gets its own label. The later ones are definite, which keeps the worlds few.
   var truths = List<Truth>()
-  rule = shape.to_rule(label => {
+  nesting = shape.to_nesting(label => {
     truths.push(first_truths.get(truths.size) else Truth.of(label % 2 == 0))
     truths.size - 1
   })
 
-  to_ask = ask(rule, facts_of(truths)).to_ask()
+  to_ask = ask(nesting, facts_of(truths)).to_ask()
   worlds = possible_worlds(truths)
   for label, known in truths {
     could_tip = known is :unknown | :contradictory
-      and worlds.any(world => holds(rule, world) != holds(rule, flipped(world, label)))
+      and worlds.any(world => holds(nesting, world) != holds(nesting, flipped(world, label)))
 
     expect to_ask.has(label) == could_tip
   }

@@ -10,13 +10,13 @@ pub spec fn are_independent(circuit: Circuit, first: Int, end: Int, known: [Bool
   0 <= first <= end <= circuit.nodes.size
     and known.size == circuit.label_count
     and every label in 0..known.size {
-      known[label] is not none or circuit.mentions_in(first, end, label) <= 1
+      known[label] is not none or circuit.times_mentioned_in(first, end, label) <= 1
     }
 }
 
 pub spec fn has_no_repeats(circuit: Circuit, at: Int, known: [Bool?]) -> Bool {
   is_node(circuit, at, known) and every label in 0..known.size {
-    known[label] is not none or circuit.mention_count(at, label) <= 1
+    known[label] is not none or circuit.times_mentioned(at, label) <= 1
   }
 }
 
@@ -38,7 +38,7 @@ pub spec fn spliced(circuit: Circuit, part: Int, inner: Filling, outer: Filling)
 
   claim every label in 0..circuit.label_count {
     result.yeses.has(label)
-      == if circuit.mention_count(part, label) > 0 {
+      == if circuit.times_mentioned(part, label) > 0 {
         inner.yeses.has(label)
       } else {
         outer.yeses.has(label)
@@ -46,8 +46,8 @@ pub spec fn spliced(circuit: Circuit, part: Int, inner: Filling, outer: Filling)
   }
 
   Filling {
-    yeses: inner.yeses.filter(label => circuit.mention_count(part, label) > 0)
-      + outer.yeses.filter(label => circuit.mention_count(part, label) == 0),
+    yeses: inner.yeses.filter(label => circuit.times_mentioned(part, label) > 0)
+      + outer.yeses.filter(label => circuit.times_mentioned(part, label) == 0),
   }
 }
 

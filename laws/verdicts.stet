@@ -39,7 +39,7 @@ pub proof fn cited_agrees(circuit: Circuit, at: Int, known: [Bool?], label: Int)
 
   decreases circuit.nodes.size - at
 
-  claim 0 <= label < known.size and circuit.mention_count(at, label) > 0
+  claim 0 <= label < known.size and circuit.times_mentioned(at, label) > 0
   claim (known[label] is none) == (circuit.verdict(at, known) is none)
 
   if circuit.nodes[at] is :negation(part) { cited_agrees(circuit, part, known, label) }
@@ -47,7 +47,7 @@ pub proof fn cited_agrees(circuit: Circuit, at: Int, known: [Bool?], label: Int)
     prove every part in first..end {
       if circuit.cites(part, known, label) {
         0 <= label < known.size
-          and circuit.mention_count(at, label) > 0
+          and circuit.times_mentioned(at, label) > 0
           and (known[label] is none) == (circuit.verdict(part, known) is none)
       }
     } by {
