@@ -1,6 +1,6 @@
 // Leaves the needless reasons out of a circuit's yes or no.
 import ./circuit { Circuit }
-import ./fillings { Finding }
+import ./scenarios { Finding }
 import ./laws/judging
 import ./laws/needing { is_just_enough, only, without }
 import ./laws/outcomes { judged }
@@ -19,7 +19,7 @@ pub fn shortened_finding(circuit: Circuit, known: [Bool?]) -> Finding {
     is_just_enough(circuit, only(known, result.labels), result.verdict)
   }
 
-  full = fillings.judged_finding(circuit, known)
+  full = scenarios.judged_finding(circuit, known)
   verdict = full.verdict else return full
 
   // A fact that isn't a reason mustn't stand in for one that is.
@@ -43,7 +43,7 @@ pub fn shortened_finding(circuit: Circuit, known: [Bool?]) -> Finding {
     proof needing.stays_needed(circuit, kept, label, verdict)
     kept[label] = none
     prove kept == without(before, label)
-    if fillings.judged_verdict(circuit, kept) != verdict { kept[label] = known[label] }
+    if scenarios.judged_verdict(circuit, kept) != verdict { kept[label] = known[label] }
   }
 
   labels = full.labels.filter(label => kept[label] is not none)

@@ -64,7 +64,7 @@ pub fn Rule.labels(self) -> List<Label> {
 }
 
 // Whether at most 12 labels are mentioned more than once. If not, each part is judged by itself.
-pub fn Rule.is_judged_whole(self) -> Bool { fillings.is_within_limit(Layout.of(@formula).circuit) }
+pub fn Rule.is_judged_whole(self) -> Bool { scenarios.is_within_limit(Layout.of(@formula).circuit) }
 
 // Returns the answer that the rule gives on the facts reported so far. If it's judged as a whole,
 // that's yes or no exactly when every way of filling in the open facts agrees, and otherwise it
@@ -83,7 +83,7 @@ pub data Shortcut<Label: Key + Copy + Owned> { label: Label, truth: Truth, outco
 pub fn Rule.shortcuts(self, facts: Facts<Label>) -> List<Shortcut<Label>> {
   layout = Layout.of(@formula)
   known = facts.known_of(layout.labels)
-  finding = fillings.judged_finding(layout.circuit, known)
+  finding = scenarios.judged_finding(layout.circuit, known)
   var shortcuts = List<Shortcut<Label>>()
   if finding.verdict is not none { return shortcuts }
 
@@ -91,7 +91,7 @@ pub fn Rule.shortcuts(self, facts: Facts<Label>) -> List<Shortcut<Label>> {
     for holds in [true, false] {
       var supposed = copy known
       supposed[number] = holds
-      outcome = fillings.judged_verdict(layout.circuit, supposed) else continue
+      outcome = scenarios.judged_verdict(layout.circuit, supposed) else continue
       label = layout.labels[number]
       shortcuts.push(Shortcut { label, truth: Truth.of(holds), outcome: Truth.of(outcome) })
     }
@@ -109,7 +109,7 @@ fn Facts.judge(self, layout: Layout<Label>) -> Answer<Label> {
   }
 
   proof judging.names_agree(layout.circuit, known)
-  finding = fillings.judged_finding(layout.circuit, @known_of(layout.labels))
+  finding = scenarios.judged_finding(layout.circuit, @known_of(layout.labels))
   @answer(finding.verdict, layout.labels_of(finding.labels))
 }
 

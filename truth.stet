@@ -6,7 +6,7 @@ part answer, connectives, facts, reason_order, rule
 
 import printf
 import ./brief
-import ./fillings
+import ./scenarios
 import ./formula { Formula }
 import ./laws/judging
 import ./laws/needing

@@ -1,33 +1,33 @@
-// Why filling just the open repeated labels finds every label that can matter, and no other.
+// Why trying every scenario finds every label that can matter, and no other.
 import ../circuit { Circuit }
 import ./mattering
 import ./outcomes { Filling, can_matter, is_true }
-import ./repeats { in_turn, partly }
+import ./repeats { in_turn, scenario_of }
 
-// Whether `filled`, which is `known` with its repeated labels filled, shows that the label matters.
-pub spec fn shows(circuit: Circuit, known: [Bool?], filled: [Bool?], label: Int) -> Bool {
-  holds_up(circuit, filled, label) or makes_a_difference(circuit, known, filled, label)
+// Whether this scenario shows that the label matters.
+pub spec fn shows(circuit: Circuit, known: [Bool?], scenario: [Bool?], label: Int) -> Bool {
+  holds_up(circuit, scenario, label) or makes_a_difference(circuit, known, scenario, label)
 }
 
-pub spec fn holds_up(circuit: Circuit, filled: [Bool?], label: Int) -> Bool {
-  circuit.verdict(0, filled) is none and circuit.cites(0, filled, label)
+pub spec fn holds_up(circuit: Circuit, scenario: [Bool?], label: Int) -> Bool {
+  circuit.verdict(0, scenario) is none and circuit.cites(0, scenario, label)
 }
 
 pub spec fn makes_a_difference(
   circuit: Circuit,
   known: [Bool?],
-  filled: [Bool?],
+  scenario: [Bool?],
   label: Int,
 ) -> Bool {
-  0 <= label < min(known.size, filled.size)
+  0 <= label < min(known.size, scenario.size)
     and known[label] is none
-    and filled[label] == true
-    and not circuit.is_alike(0, filled, filled.with_item_at(label, false))
+    and scenario[label] == true
+    and not circuit.is_alike(0, scenario, scenario.with_item_at(label, false))
 }
 
 pub proof fn finds_what_matters(circuit: Circuit, known: [Bool?], label: Int) {
   spec is_shown = any filling: Filling {
-    shows(circuit, known, partly(circuit, known, filling), label)
+    shows(circuit, known, scenario_of(circuit, known, filling), label)
   }
 
   require known.size == circuit.label_count, 0 <= label < known.size
@@ -35,7 +35,7 @@ pub proof fn finds_what_matters(circuit: Circuit, known: [Bool?], label: Int) {
   claim can_matter(circuit, 0, known, label) == is_shown
 
   prove every filling: Filling {
-    if shows(circuit, known, partly(circuit, known, filling), label) {
+    if shows(circuit, known, scenario_of(circuit, known, filling), label) {
       can_matter(circuit, 0, known, label)
     }
   } by {
@@ -60,39 +60,39 @@ pub proof fn finds_what_matters(circuit: Circuit, known: [Bool?], label: Int) {
 }
 
 proof fn flip_is_shown(circuit: Circuit, known: [Bool?], one: Filling, other: Filling, label: Int) {
-  spec filled = partly(circuit, known, one)
+  spec scenario = scenario_of(circuit, known, one)
 
   require known.size == circuit.label_count, 0 <= label < known.size
   require one.differs_only_at(other, label, known.size),
     one.yeses.has(label) or not other.yeses.has(label)
   require is_true(circuit, 0, known, one) != is_true(circuit, 0, known, other)
 
-  claim shows(circuit, known, filled, label)
+  claim shows(circuit, known, scenario, label)
 
-  flipped = partly(circuit, known, other)
+  flipped = scenario_of(circuit, known, other)
   if circuit.times_mentioned(0, label) <= 1 {
-    mattering.what_matters_is_cited(circuit, filled, label)
+    mattering.what_matters_is_cited(circuit, scenario, label)
     return
   }
 
-  if circuit.is_alike(0, filled, flipped) {
-    mattering.alike_ends_the_same(circuit, 0, filled, flipped, one)
+  if circuit.is_alike(0, scenario, flipped) {
+    mattering.alike_ends_the_same(circuit, 0, scenario, flipped, one)
   }
 }
 
 proof fn shown_can_matter(circuit: Circuit, known: [Bool?], filling: Filling, label: Int) {
-  spec filled = partly(circuit, known, filling)
+  spec scenario = scenario_of(circuit, known, filling)
 
-  require known.size == circuit.label_count, shows(circuit, known, filled, label)
+  require known.size == circuit.label_count, shows(circuit, known, scenario, label)
 
   claim can_matter(circuit, 0, known, label)
 
-  if holds_up(circuit, filled, label) {
-    mattering.cited_can_matter(circuit, 0, filled, label)
+  if holds_up(circuit, scenario, label) {
+    mattering.cited_can_matter(circuit, 0, scenario, label)
     prove every one: Filling {
       every other: Filling {
         if one.differs_only_at(other, label, known.size)
-            and is_true(circuit, 0, filled, one) != is_true(circuit, 0, filled, other) {
+            and is_true(circuit, 0, scenario, one) != is_true(circuit, 0, scenario, other) {
           can_matter(circuit, 0, known, label)
         }
       }
@@ -108,14 +108,14 @@ proof fn shown_can_matter(circuit: Circuit, known: [Bool?], filling: Filling, la
   }
 
   denying = Filling { yeses: filling.yeses.filter(other => other != label) }
-  flipped = partly(circuit, known, denying)
-  prove flipped == filled.with_item_at(label, false)
-  if mattering.ends_the_same(circuit, 0, filled, flipped) {
-    mattering.ending_the_same_is_alike(circuit, 0, filled, flipped)
+  flipped = scenario_of(circuit, known, denying)
+  prove flipped == scenario.with_item_at(label, false)
+  if mattering.ends_the_same(circuit, 0, scenario, flipped) {
+    mattering.ending_the_same_is_alike(circuit, 0, scenario, flipped)
   }
 
   prove every rest: Filling {
-    if is_true(circuit, 0, filled, rest) != is_true(circuit, 0, flipped, rest) {
+    if is_true(circuit, 0, scenario, rest) != is_true(circuit, 0, flipped, rest) {
       can_matter(circuit, 0, known, label)
     }
   } by {

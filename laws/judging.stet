@@ -2,7 +2,7 @@
 import ../circuit { Circuit }
 import ./mattering
 import ./outcomes { Filling, can_matter, is_judged_whole, is_true, judged }
-import ./repeats { names, partly }
+import ./repeats { names, scenario_of }
 import ./verdicts { extends }
 
 pub proof fn filling_in_keeps_a_verdict(circuit: Circuit, known: [Bool?], fuller: [Bool?]) {
@@ -36,14 +36,14 @@ pub proof fn reasons_are_enough(circuit: Circuit, known: [Bool?], other: [Bool?]
 
   repeats.are_enough_to_settle(circuit, known, holds)
   prove every filling: Filling { is_true(circuit, 0, other, filling) == holds } by {
-    half = partly(circuit, known, keeping(other, filling))
+    scenario = scenario_of(circuit, known, keeping(other, filling))
     prove every label in 0..known.size {
-      if circuit.cites(0, half, label) { filling.fill(other)[label] == half[label] }
+      if circuit.cites(0, scenario, label) { filling.fill(other)[label] == scenario[label] }
     } by {
-      verdicts.cited_agrees(circuit, 0, half, label)
+      verdicts.cited_agrees(circuit, 0, scenario, label)
     }
 
-    verdicts.stands_on_cited(circuit, 0, half, filling.fill(other))
+    verdicts.stands_on_cited(circuit, 0, scenario, filling.fill(other))
   }
 }
 

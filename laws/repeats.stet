@@ -4,8 +4,8 @@ import ./outcomes { Filling, is_always, is_true }
 import ./steering
 import ./verdicts { extends }
 
-// What's known once the open repeated labels are filled.
-pub spec fn partly(circuit: Circuit, known: [Bool?], filling: Filling) -> [Bool?] {
+// What's known once just the open repeated labels are filled.
+pub spec fn scenario_of(circuit: Circuit, known: [Bool?], filling: Filling) -> [Bool?] {
   opaque
 
   claim result.size == known.size
@@ -23,11 +23,11 @@ pub spec fn partly(circuit: Circuit, known: [Bool?], filling: Filling) -> [Bool?
   })
 }
 
-// Whether the label is known, and is cited under some filling of the open repeated labels.
+// Whether the label is known, and is cited in some scenario.
 pub spec fn is_reason(circuit: Circuit, known: [Bool?], label: Int) -> Bool {
-  0 <= label < known.size
-    and known[label] is not none
-    and any filling: Filling { circuit.cites(0, partly(circuit, known, filling), label) }
+  0 <= label < known.size and known[label] is not none and any filling: Filling {
+    circuit.cites(0, scenario_of(circuit, known, filling), label)
+  }
 }
 
 // Whether a kept rule has to give this label as a reason, or ask about it.
@@ -60,17 +60,17 @@ pub spec fn in_turn(circuit: Circuit, first: Filling, second: Filling) -> Fillin
 }
 
 pub proof fn fills_in_turn(circuit: Circuit, known: [Bool?], first: Filling, second: Filling) {
-  spec half = partly(circuit, known, first)
+  spec scenario = scenario_of(circuit, known, first)
   spec both = in_turn(circuit, first, second)
 
   require known.size == circuit.label_count
 
-  claim is_true(circuit, 0, half, second) == is_true(circuit, 0, known, both)
+  claim is_true(circuit, 0, scenario, second) == is_true(circuit, 0, known, both)
 }
 
 pub proof fn are_enough_to_settle(circuit: Circuit, known: [Bool?], holds: Bool) {
   spec all_agree = every filling: Filling {
-    circuit.verdict(0, partly(circuit, known, filling)) == holds
+    circuit.verdict(0, scenario_of(circuit, known, filling)) == holds
   }
 
   require known.size == circuit.label_count
@@ -79,18 +79,21 @@ pub proof fn are_enough_to_settle(circuit: Circuit, known: [Bool?], holds: Bool)
 
   if all_agree {
     prove every filling: Filling { is_true(circuit, 0, known, filling) == holds } by {
-      outcomes.is_settled(circuit, 0, partly(circuit, known, filling), filling)
+      outcomes.is_settled(circuit, 0, scenario_of(circuit, known, filling), filling)
     }
   }
 
   if is_always(circuit, known, holds) {
     prove every filling: Filling {
-      circuit.verdict(0, partly(circuit, known, filling)) == holds
+      circuit.verdict(0, scenario_of(circuit, known, filling)) == holds
     } by {
-      half = partly(circuit, known, filling)
-      against = steering.toward(circuit, 0, half, not holds)
-      if circuit.verdict(0, half) is none { steering.goes_either_way(circuit, 0, half, not holds) }
-      outcomes.is_settled(circuit, 0, half, against)
+      scenario = scenario_of(circuit, known, filling)
+      against = steering.toward(circuit, 0, scenario, not holds)
+      if circuit.verdict(0, scenario) is none {
+        steering.goes_either_way(circuit, 0, scenario, not holds)
+      }
+
+      outcomes.is_settled(circuit, 0, scenario, against)
       fills_in_turn(circuit, known, filling, against)
     }
   }
@@ -119,11 +122,11 @@ pub proof fn reasons_are_mentioned(circuit: Circuit, known: [Bool?]) {
     if is_reason(circuit, known, label) { circuit.times_mentioned(0, label) > 0 }
   } by {
     prove every filling: Filling {
-      if circuit.cites(0, partly(circuit, known, filling), label) {
+      if circuit.cites(0, scenario_of(circuit, known, filling), label) {
         circuit.times_mentioned(0, label) > 0
       }
     } by {
-      verdicts.cited_agrees(circuit, 0, partly(circuit, known, filling), label)
+      verdicts.cited_agrees(circuit, 0, scenario_of(circuit, known, filling), label)
     }
   }
 }

@@ -1,17 +1,20 @@
-// Judges a circuit as a whole, by trying every way to fill its open repeated labels. That leaves no
-// open label that's mentioned twice, and then it's exact to judge each part by itself.
+// Judges a circuit as a whole, by trying every scenario.
+//
+// A filling makes every open label yes or no, and there are too many of those to try. A scenario
+// does that to just the open labels that are repeated. It leaves no open label that's mentioned
+// twice, and then it's exact to judge each part by itself.
 import ./circuit { Circuit, is_descending }
 import ./laws/asking { holds_up, makes_a_difference, shows }
 import ./laws/mattering
 import ./laws/numbering { filling_of, is_bit_set, number_of }
 import ./laws/outcomes { Filling, is_judged_whole }
-import ./laws/repeats { partly }
+import ./laws/repeats { scenario_of }
 import ./laws/verdicts { differ_only_at, extends }
 
 // Each repeated label doubles the work.
 const max_repeated_labels = 12
 
-// Trying to settle fewer than 2^4 fillings at once would waste too much when it fails.
+// Trying to settle fewer than 2^4 scenarios at once would waste too much when it fails.
 const min_run_bits = 4
 
 pub fn is_within_limit(circuit: Circuit) -> Bool {
@@ -47,10 +50,10 @@ pub fn judged_finding(circuit: Circuit, known: [Bool?]) -> Finding {
   }
 
   if plain.verdict is not none { return plain }
-  ways = Fillings.of(circuit, known) else return plain
-  if ways.agreed() is some(verdict) {
+  search = Search.of(circuit, known) else return plain
+  if search.agreed() is some(verdict) {
     proof repeats.reasons_are_mentioned(circuit, known)
-    is_reason = ways.reasons()
+    is_reason = search.reasons()
     labels = circuit.without_repeats(circuit.mentions()).filter(label => is_reason[label])
     return Finding { verdict, labels }
   }
@@ -61,29 +64,29 @@ pub fn judged_finding(circuit: Circuit, known: [Bool?]) -> Finding {
     mattering.what_matters_is_cited(circuit, known, label)
   }
 
-  can_matter = ways.worth_asking()
+  can_matter = search.worth_asking()
   Finding { verdict: none, labels: plain.labels.filter(label => can_matter[label]) }
 }
 
-// Returns the verdict that `judge` would give, without the work of finding its labels.
+// Returns the verdict that `judged_finding` would give, without the work of finding its labels.
 pub fn judged_verdict(circuit: Circuit, known: [Bool?]) -> Bool? {
   require known.size == circuit.label_count
 
   claim result == outcomes.judged(circuit, known)
 
   proof outcomes.agree_with_a_verdict(circuit, known)
-  circuit.plain_verdict(known) else (try Fillings.of(circuit, known)).agreed()
+  circuit.plain_verdict(known) else (try Search.of(circuit, known)).agreed()
 }
 
-// Filling number n makes `labels[at]` yes if n has bit `at`, and no otherwise.
-type Fillings {
+// Goes through the scenarios. Number n makes `labels[at]` yes if n has bit `at`, and no otherwise.
+type Search {
   circuit: read Circuit,
   known: [Bool?],
   labels: List<Size>,
 
-  // A filling can only change the nodes over `labels`. The rest keep their unfilled verdicts.
+  // A scenario can only change the nodes over `labels`. The rest keep their base verdicts.
   varied: List<Size>,
-  unfilled: List<Bool?>,
+  base_verdicts: List<Bool?>,
 }
   claim @known.size == @circuit.label_count and @labels.size <= max_repeated_labels
   claim every label in @labels { label < @known.size }
@@ -94,91 +97,96 @@ type Fillings {
 
   claim is_descending(@varied) and every at in @varied { at < @circuit.nodes.size }
   claim every at in 0..@circuit.nodes.size { @varied.has(at) == @circuit.is_over(at, @labels) }
-  claim @unfilled.size == @circuit.nodes.size
-  claim every at, verdict in @unfilled { verdict == @circuit.verdict(at, @known) }
+  claim @base_verdicts.size == @circuit.nodes.size
+  claim every at, verdict in @base_verdicts { verdict == @circuit.verdict(at, @known) }
 
 // Returns none if the circuit is beyond the limit, however few of its labels are open.
-fn Fillings.of(circuit: Circuit, known: [Bool?]) -> Fillings? {
+fn Search.of(circuit: Circuit, known: [Bool?]) -> Search? {
   require known.size == circuit.label_count
 
   labels = (try repeated_within_limit(circuit)).filter(label => known[label] is none)
-  Fillings {
+  Search {
     circuit,
     known,
     labels,
     varied: circuit.nodes_over(labels),
-    unfilled: circuit.verdicts(known),
+    base_verdicts: circuit.verdicts(known),
   }
 }
 
-fn Fillings.count(self) -> Int { 1 << @labels.size }
+fn Search.count(self) -> Int { 1 << @labels.size }
 
-// Returns what's known of each label under one filling.
-fn Fillings.filled(self, number: Int) -> List<Bool?> {
+// Returns what's known of each label in one scenario.
+fn Search.build_scenario(self, number: Int) -> List<Bool?> {
   require number >= 0
 
-  claim result == @way(number)
+  claim result == @scenario(number)
 
-  var filled = copy @known
+  var scenario = copy @known
   for at, label in @labels {
-    invariant every done in 0..at { filled[@labels[done]] == is_bit_set(number, done) }
-    invariant every other in 0..@known.size { @labels.has(other) or filled[other] == @known[other] }
+    invariant every done in 0..at { scenario[@labels[done]] == is_bit_set(number, done) }
+    invariant every other in 0..@known.size {
+      @labels.has(other) or scenario[other] == @known[other]
+    }
 
     proof numbering.shifting_reads_a_bit(number, at)
-    filled[label] = (number >> at) % 2 == 1
+    scenario[label] = (number >> at) % 2 == 1
   }
 
-  filled
+  scenario
 }
 
-// Returns what each node comes to, once some or all of the labels are filled.
-fn Fillings.verdicts(self, filled: [Bool?]) -> List<Bool?> {
-  spec is_filling = differ_only_at(@labels, @known, filled)
+// Returns what each node comes to, once some or all of `labels` are made yes or no.
+fn Search.verdicts(self, scenario: [Bool?]) -> List<Bool?> {
+  spec keeps_the_rest = differ_only_at(@labels, @known, scenario)
 
-  require filled.size == @known.size
+  require scenario.size == @known.size
 
   claim result.size == @circuit.nodes.size
-  claim if is_filling {
-    every at, verdict in result { verdict == @circuit.verdict(at, filled) }
+  claim if keeps_the_rest {
+    every at, verdict in result { verdict == @circuit.verdict(at, scenario) }
   }
 
-  prove every at in 0..@unfilled.size {
-    if is_filling and not @varied.has(at) { @unfilled[at] == @circuit.verdict(at, filled) }
+  prove every at in 0..@base_verdicts.size {
+    if keeps_the_rest and not @varied.has(at) {
+      @base_verdicts[at] == @circuit.verdict(at, scenario)
+    }
   } by {
-    verdicts.is_unaffected(@circuit, at, @labels, @known, filled)
+    verdicts.is_unaffected(@circuit, at, @labels, @known, scenario)
   }
 
-  var revised = copy @unfilled
+  var revised = copy @base_verdicts
   for done, at in @varied {
-    invariant if is_filling {
+    invariant if keeps_the_rest {
       every other, verdict in revised {
-        @varied[done..].has(other) or verdict == @circuit.verdict(other, filled)
+        @varied[done..].has(other) or verdict == @circuit.verdict(other, scenario)
       }
     }
 
-    revised[at] = @circuit.verdict_by_parts(at, filled, revised)
+    revised[at] = @circuit.verdict_by_parts(at, scenario, revised)
   }
 
   revised
 }
 
-// Returns the yes or the no that every filling gives, if there is one.
-fn Fillings.agreed(self) -> Bool? {
+// Returns the yes or the no that every scenario gives, and so every filling, if there is one.
+fn Search.agreed(self) -> Bool? {
   claim result == outcomes.agreed(@circuit, @known)
 
-  proof every_way_is_tried(self)
+  proof every_scenario_is_tried(self)
   proof repeats.are_enough_to_settle(@circuit, @known, true)
   proof repeats.are_enough_to_settle(@circuit, @known, false)
-  first = try @verdicts(@filled(0))[0]
+  first = try @verdicts(@build_scenario(0))[0]
   var number = 1
   while number < @count() {
     decreases @count() - number
-    invariant number > 0 and every done in 0..number { @circuit.verdict(0, @way(done)) == first }
+    invariant number > 0
+      and every done in 0..number { @circuit.verdict(0, @scenario(done)) == first }
 
     low_bits = number.trailing_zeros()
     if low_bits >= min_run_bits and @run_verdict(number, low_bits) == first {
       number += 1 << low_bits
-    } else if @verdicts(@filled(number))[0] == first {
+    } else if @verdicts(@build_scenario(number))[0] == first {
       number += 1
     } else {
       return none
@@ -188,16 +196,18 @@ fn Fillings.agreed(self) -> Bool? {
   first
 }
 
-// The run of fillings from `start` differ only in the labels of its low bits. If the rule is
+// The scenarios in the run from `start` differ only in the labels of its low bits. If the rule is
 // settled with those left open, they all give that verdict.
-fn Fillings.run_verdict(self, start: Int, low_bits: Int) -> Bool? {
+fn Search.run_verdict(self, start: Int, low_bits: Int) -> Bool? {
   require start >= 0, 0 <= low_bits <= @labels.size
 
   claim if result is not none and start % (1 << low_bits) == 0 {
-    every number in start..start + (1 << low_bits) { @circuit.verdict(0, @way(number)) == result }
+    every number in start..start + (1 << low_bits) {
+      @circuit.verdict(0, @scenario(number)) == result
+    }
   }
 
-  var shared = @filled(start)
+  var shared = @build_scenario(start)
   for at in 0..low_bits {
     invariant every done, label in @labels {
       shared[label] == if done < at { none } else { some(is_bit_set(start, done)) }
@@ -210,7 +220,7 @@ fn Fillings.run_verdict(self, start: Int, low_bits: Int) -> Bool? {
 
   prove every number in start..start + (1 << low_bits) {
     if start % (1 << low_bits) == 0 and @circuit.verdict(0, shared) is some(holds) {
-      @circuit.verdict(0, @way(number)) == holds
+      @circuit.verdict(0, @scenario(number)) == holds
     }
   } by {
     prove every at in low_bits..@labels.size {
@@ -219,30 +229,30 @@ fn Fillings.run_verdict(self, start: Int, low_bits: Int) -> Bool? {
       numbering.runs_share_high_bits(start, low_bits, number, at)
     }
 
-    verdicts.stands(@circuit, 0, shared, @way(number))
+    verdicts.stands(@circuit, 0, shared, @scenario(number))
   }
 
   @verdicts(shared)[0]
 }
 
-// Returns whether each label is known, and is cited under some filling.
-fn Fillings.reasons(self) -> List<Bool> {
+// Returns whether each label is known, and is cited in some scenario.
+fn Search.reasons(self) -> List<Bool> {
   claim result.size == @known.size
   claim every label in 0..@known.size {
     result[label] == repeats.is_reason(@circuit, @known, label)
   }
 
-  proof every_way_is_tried(self)
+  proof every_scenario_is_tried(self)
   var is_reason = List.filled(@known.size, false)
   for number in 0..@count() {
     invariant every label in 0..@known.size {
       is_reason[label]
         == (@known[label] is not none
-          and any done in 0..number { @circuit.cites(0, @way(done), label) })
+          and any done in 0..number { @circuit.cites(0, @scenario(done), label) })
     }
 
     spec before = is_reason
-    cited = @circuit.cited(@filled(number))
+    cited = @circuit.cited(@build_scenario(number))
     for at, label in cited {
       invariant every other in 0..@known.size {
         is_reason[other]
@@ -258,19 +268,19 @@ fn Fillings.reasons(self) -> List<Bool> {
 
 // Returns whether each label is open and can matter: under some filling of the rest, it flips the
 // result.
-fn Fillings.worth_asking(self) -> List<Bool> {
+fn Search.worth_asking(self) -> List<Bool> {
   claim result.size == @known.size
   claim every label in 0..@known.size {
     result[label] == outcomes.can_matter(@circuit, 0, @known, label)
   } by {
-    every_way_is_tried(self)
+    every_scenario_is_tried(self)
     asking.finds_what_matters(@circuit, @known, label)
   }
 
   var can_matter = List.filled(@known.size, false)
   for number in 0..@count() {
     invariant every label in 0..@known.size {
-      can_matter[label] == any done in 0..number { shows(@circuit, @known, @way(done), label) }
+      can_matter[label] == any done in 0..number { shows(@circuit, @known, @scenario(done), label) }
     }
 
     @mark_what_matters(number, edit can_matter)
@@ -279,19 +289,20 @@ fn Fillings.worth_asking(self) -> List<Bool> {
   can_matter
 }
 
-// Marks the labels that one filling shows to matter.
-fn Fillings.mark_what_matters(self, number: Int, edit can_matter: [Bool]) {
+// Marks the labels that one scenario shows to matter.
+fn Search.mark_what_matters(self, number: Int, edit can_matter: [Bool]) {
   require number >= 0, can_matter.size == @known.size
 
   claim every label in 0..@known.size {
-    can_matter[label] == ((old can_matter)[label] or shows(@circuit, @known, @way(number), label))
+    can_matter[label]
+      == ((old can_matter)[label] or shows(@circuit, @known, @scenario(number), label))
   }
 
-  filled = @filled(number)
+  scenario = @build_scenario(number)
 
-  // A label that's mentioned once can matter if it holds up what this filling leaves.
-  if @verdicts(filled)[0] is none {
-    for label in @circuit.cited(filled) { can_matter[label] = true }
+  // A label that's mentioned once can matter if it holds up what this scenario leaves.
+  if @verdicts(scenario)[0] is none {
+    for label in @circuit.cited(scenario) { can_matter[label] = true }
   }
 
   // A repeated label can matter if its no leaves something else to decide than its yes does.
@@ -299,30 +310,30 @@ fn Fillings.mark_what_matters(self, number: Int, edit can_matter: [Bool]) {
     invariant every other in 0..@known.size {
       can_matter[other]
         == ((old can_matter)[other]
-          or holds_up(@circuit, filled, other)
-          or (@labels[..at].has(other) and makes_a_difference(@circuit, @known, filled, other)))
+          or holds_up(@circuit, scenario, other)
+          or (@labels[..at].has(other) and makes_a_difference(@circuit, @known, scenario, other)))
     }
 
-    if can_matter[label] or filled[label] == false { continue }
-    var flipped = copy filled
+    if can_matter[label] or scenario[label] == false { continue }
+    var flipped = copy scenario
     flipped[label] = false
-    can_matter[label] = not @leaves_the_same(filled, flipped)
+    can_matter[label] = not @leaves_the_same(scenario, flipped)
   }
 }
 
-// Whether the whole comes to the same under two fillings, however the rest is filled. They leave
+// Whether the whole comes to the same in two scenarios, however the rest is filled. They leave
 // the same labels open, and none that's mentioned twice. So each open part can go either way
 // whatever the others do, and any difference in what's left to decide can show.
-fn Fillings.leaves_the_same(self, one: [Bool?], other: [Bool?]) -> Bool {
-  spec are_fillings =
+fn Search.leaves_the_same(self, one: [Bool?], other: [Bool?]) -> Bool {
+  spec keep_the_rest =
     differ_only_at(@labels, @known, one) and differ_only_at(@labels, @known, other)
 
   require one.size == @known.size, other.size == @known.size
 
-  claim if are_fillings { result == @circuit.is_alike(0, one, other) }
+  claim if keep_the_rest { result == @circuit.is_alike(0, one, other) }
 
-  prove every at in 0..@unfilled.size {
-    if are_fillings and not @varied.has(at) { @circuit.is_alike(at, one, other) }
+  prove every at in 0..@base_verdicts.size {
+    if keep_the_rest and not @varied.has(at) { @circuit.is_alike(at, one, other) }
   } by {
     verdicts.is_unaffected(@circuit, at, @labels, one, other)
   }
@@ -331,18 +342,18 @@ fn Fillings.leaves_the_same(self, one: [Bool?], other: [Bool?]) -> Bool {
   right = @verdicts(other)
   var is_same = List.filled(@circuit.nodes.size, true)
   for done, at in @varied {
-    invariant if are_fillings {
+    invariant if keep_the_rest {
       every node, same in is_same {
         @varied[done..].has(node) or same == @circuit.is_alike(node, one, other)
       }
     }
 
-    proof if are_fillings and @circuit.nodes[at] is :at_least(_, first, end) {
+    proof if keep_the_rest and @circuit.nodes[at] is :at_least(_, first, end) {
       circuit.counts_are_tallies(@circuit, first, end, one, left[first..end])
       circuit.counts_are_tallies(@circuit, first, end, other, right[first..end])
     }
 
-    prove if are_fillings {
+    prove if keep_the_rest {
       every part in at + 1..is_same.size { is_same[part] == @circuit.is_alike(part, one, other) }
     }
 
@@ -352,17 +363,18 @@ fn Fillings.leaves_the_same(self, one: [Bool?], other: [Bool?]) -> Bool {
   is_same[0]
 }
 
-// What `filled` returns.
-spec fn Fillings.way(self, number: Int) -> [Bool?] {
-  partly(@circuit, @known, filling_of(@labels, number))
+// What `build_scenario` has to return.
+spec fn Search.scenario(self, number: Int) -> [Bool?] {
+  scenario_of(@circuit, @known, filling_of(@labels, number))
 }
 
-proof fn every_way_is_tried(ways: Fillings) {
+proof fn every_scenario_is_tried(search: Search) {
   claim every filling: Filling {
-    any number in 0..ways.count() {
-      ways.way(number) == partly(ways.circuit, ways.known, filling)
+    any number in 0..search.count() {
+      search.scenario(number) == scenario_of(search.circuit, search.known, filling)
     }
   } by {
-    prove ways.way(number_of(ways.labels, filling)) == partly(ways.circuit, ways.known, filling)
+    prove search.scenario(number_of(search.labels, filling))
+      == scenario_of(search.circuit, search.known, filling)
   }
 }
