@@ -1,10 +1,10 @@
 // Leaves the needless reasons out of a circuit's yes or no.
 import ./circuit { Circuit }
 import ./scenarios { Finding }
-import ./laws/judging
-import ./laws/needing { is_just_enough, only, without }
-import ./laws/outcomes { judged }
-import ./laws/repeats { names }
+import ./laws/kept_rules
+import ./laws/lemmas/needed_reasons { is_just_enough, only, without }
+import ./laws/lemmas/filled_circuits { judged }
+import ./laws/lemmas/repeated_labels { names }
 
 // Two reasons may each be needless only while the other is given, so they go one at a time.
 pub fn shortened_finding(circuit: Circuit, known: [Bool?]) -> Finding {
@@ -27,7 +27,7 @@ pub fn shortened_finding(circuit: Circuit, known: [Bool?]) -> Finding {
   for label in full.labels { kept[label] = known[label] }
 
   prove kept == only(known, full.labels)
-  proof judging.reasons_are_enough(circuit, known, kept, verdict)
+  proof kept_rules.reasons_are_enough(circuit, known, kept, verdict)
   trials = in_trial_order(circuit, full.labels)
   for at, label in trials {
     invariant kept.size == known.size and judged(circuit, kept) == verdict
@@ -40,7 +40,7 @@ pub fn shortened_finding(circuit: Circuit, known: [Bool?]) -> Finding {
     }
 
     spec before = kept
-    proof needing.stays_needed(circuit, kept, label, verdict)
+    proof needed_reasons.stays_needed(circuit, kept, label, verdict)
     kept[label] = none
     prove kept == without(before, label)
     if scenarios.judged_verdict(circuit, kept) != verdict { kept[label] = known[label] }

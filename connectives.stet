@@ -137,7 +137,7 @@ fn join_agreeing<Label: Key + Copy + Owned>(
 
     invariant joined.listing() == followed_by([], all_passed_on(done, whole))
 
-    proof order.in_two_steps([], all_passed_on(done, whole), part.passed_on(whole))
+    proof listing_order.in_two_steps([], all_passed_on(done, whole), part.passed_on(whole))
     if part.truth.accounts_for(whole) { joined = joined.and(part) }
   }
 

@@ -22,8 +22,8 @@ pub fn Answer.reasons_in_order(self) -> List<Fact<Label>> {
   claim result.size == @reasons.size
   claim result == @listing() and result.all_distinct(reason => reason)
 
-  proof order.distinct_items_are_kept(@reasons.keys())
-  proof order.adding_in_turn([], @put_first, @reasons.keys())
+  proof listing_order.distinct_items_are_kept(@reasons.keys())
+  proof listing_order.adding_in_turn([], @put_first, @reasons.keys())
   if @put_first.is_empty() { return @reasons.keys() }
   var listed = Set<Fact<Label>>()
   @add_reasons_to(edit listed)
@@ -67,16 +67,16 @@ fn Answer.add_reasons_to(self, edit listed: Set<Fact<Label>>) {
   claim listed.keys() == followed_by((old listed).keys(), @listing())
   claim listed.size >= (old listed).size
 
-  proof order.keys_are_members(listed)
-  proof order.keys_are_members(@reasons)
-  proof order.adding_in_turn(listed.keys(), @put_first, @reasons.keys())
+  proof listing_order.keys_are_members(listed)
+  proof listing_order.keys_are_members(@reasons)
+  proof listing_order.adding_in_turn(listed.keys(), @put_first, @reasons.keys())
 
   // Pruning only tries our own labels. A user's need the steps here and below that have comments.
   prove every reason in @put_first { @reasons.keys().has(reason) }
-  proof order.members_are_kept(listed.keys(), @put_first, @reasons.keys())
+  proof listing_order.members_are_kept(listed.keys(), @put_first, @reasons.keys())
   add_in_reverse(edit listed, @put_first)
   add_in_order(edit listed, @reasons)
-  proof order.keys_are_members(listed)  // Now with the new keys.
+  proof listing_order.keys_are_members(listed)  // Now with the new keys.
 }
 
 fn add_in_reverse<Label: Key + Copy + Owned>(edit listed: Set<Fact<Label>>, more: [Fact<Label>]) {
@@ -85,7 +85,7 @@ fn add_in_reverse<Label: Key + Copy + Owned>(edit listed: Set<Fact<Label>>, more
   for at in 0..more.size {
     invariant listed.keys() == followed_by((old listed).keys(), more.reversed()[..at])
 
-    proof order.one_more((old listed).keys(), more.reversed(), at)  // What add_last does.
+    proof listing_order.one_more((old listed).keys(), more.reversed(), at)  // What add_last does.
     add_last(edit listed, more[more.size - 1 - at])
   }
 }
@@ -97,16 +97,16 @@ fn add_in_order<Label: Key + Copy + Owned>(edit listed: Set<Fact<Label>>, more: 
     listed.has(reason) == ((old listed).has(reason) or more.has(reason))
   } by {
     // Only some labels need these, such as ().
-    order.keys_are_members(old listed)
-    order.keys_are_members(more)  // What's added.
-    order.keys_are_members(listed)
+    listing_order.keys_are_members(old listed)
+    listing_order.keys_are_members(more)  // What's added.
+    listing_order.keys_are_members(listed)
   }
 
   for at in 0..more.size {
     // Stating this spares each user's release a search for it.
     invariant listed.keys() == followed_by((old listed).keys(), more.keys()[..at])
 
-    proof order.one_more((old listed).keys(), more.keys(), at)  // What add_last does.
+    proof listing_order.one_more((old listed).keys(), more.keys(), at)  // What add_last does.
     add_last(edit listed, more.key_at(at))
   }
 }
@@ -124,7 +124,7 @@ fn add_last<Label: Key + Copy + Owned>(edit listed: Set<Fact<Label>>, reason: Fa
 pub spec fn Answer.listing(self) -> [Fact<Label>] {
   opaque
 
-  order.log_then_keys(@put_first, @reasons.keys())
+  listing_order.log_then_keys(@put_first, @reasons.keys())
 }
 
 // Whichever Set `merged_with` adds to, the left side's reasons are listed before the right side's.
@@ -135,14 +135,16 @@ proof fn merging_keeps_the_order<Label: Key + Copy + Owned>(
   spec in_order = followed_by(left.listing(), right.listing())
 
   claim followed_by([], right.listing()) == right.listing()
-  claim in_order
-    == order.log_then_keys(left.put_first, followed_by(left.reasons.keys(), right.listing()))
-  claim in_order == order.log_then_keys(
+  claim in_order == listing_order.log_then_keys(
+    left.put_first,
+    followed_by(left.reasons.keys(), right.listing()),
+  )
+  claim in_order == listing_order.log_then_keys(
     right.put_first + left.listing().reversed(),
     followed_by(right.reasons.keys(), left.listing()),
   )
 
-  order.distinct_items_are_kept(right.listing())
-  order.putting_first(right.put_first, right.reasons.keys(), left.listing())
-  order.putting_last(left.put_first, left.reasons.keys(), right.listing())
+  listing_order.distinct_items_are_kept(right.listing())
+  listing_order.putting_first(right.put_first, right.reasons.keys(), left.listing())
+  listing_order.putting_last(left.put_first, left.reasons.keys(), right.listing())
 }

@@ -4,12 +4,12 @@
 // does that to just the open labels that are repeated. It leaves no open label that's mentioned
 // twice, and then it's exact to judge each part by itself.
 import ./circuit { Circuit, is_descending }
-import ./laws/asking { holds_up, makes_a_difference, shows }
-import ./laws/mattering
-import ./laws/numbering { filling_of, is_bit_set, number_of }
-import ./laws/outcomes { Filling, is_judged_whole }
-import ./laws/repeats { scenario_of }
-import ./laws/verdicts { differ_only_at, extends }
+import ./laws/lemmas/labels_that_matter { holds_up, makes_a_difference, shows }
+import ./laws/lemmas/no_repeats
+import ./laws/lemmas/scenario_numbers { filling_of, is_bit_set, number_of }
+import ./laws/lemmas/filled_circuits { Filling, is_judged_whole }
+import ./laws/lemmas/repeated_labels { scenario_of }
+import ./laws/lemmas/plain_verdicts { differ_only_at }
 
 // Each repeated label doubles the work.
 const max_repeated_labels = 12
@@ -27,7 +27,7 @@ fn repeated_within_limit(circuit: Circuit) -> List<Size>? {
   claim (result is not none) == is_judged_whole(circuit)
 
   repeated = circuit.repeated_labels()
-  proof repeats.are_counted(circuit, repeated, circuit.label_count)
+  proof repeated_labels.are_counted(circuit, repeated, circuit.label_count)
   if repeated.size <= max_repeated_labels { repeated } else { none }
 }
 
@@ -38,12 +38,12 @@ pub fn judged_finding(circuit: Circuit, known: [Bool?]) -> Finding {
   require known.size == circuit.label_count
 
   claim every label in result.labels { label < circuit.label_count }
-  claim result.verdict == outcomes.judged(circuit, known)
+  claim result.verdict == filled_circuits.judged(circuit, known)
   claim every label in 0..known.size {
-    result.labels.has(label) == repeats.names(circuit, known, label)
+    result.labels.has(label) == repeated_labels.names(circuit, known, label)
   }
 
-  proof outcomes.agree_with_a_verdict(circuit, known)
+  proof filled_circuits.agree_with_a_verdict(circuit, known)
   plain = Finding {
     verdict: circuit.plain_verdict(known),
     labels: circuit.without_repeats(circuit.cited(known)),
@@ -52,16 +52,16 @@ pub fn judged_finding(circuit: Circuit, known: [Bool?]) -> Finding {
   if plain.verdict is not none { return plain }
   search = Search.of(circuit, known) else return plain
   if search.agreed() is some(verdict) {
-    proof repeats.reasons_are_mentioned(circuit, known)
+    proof repeated_labels.reasons_are_mentioned(circuit, known)
     is_reason = search.reasons()
     labels = circuit.without_repeats(circuit.mentions()).filter(label => is_reason[label])
     return Finding { verdict, labels }
   }
 
   prove every label in 0..known.size {
-    if outcomes.can_matter(circuit, 0, known, label) { circuit.cites(0, known, label) }
+    if filled_circuits.can_matter(circuit, 0, known, label) { circuit.cites(0, known, label) }
   } by {
-    mattering.what_matters_is_cited(circuit, known, label)
+    no_repeats.what_matters_is_cited(circuit, known, label)
   }
 
   can_matter = search.worth_asking()
@@ -72,9 +72,9 @@ pub fn judged_finding(circuit: Circuit, known: [Bool?]) -> Finding {
 pub fn judged_verdict(circuit: Circuit, known: [Bool?]) -> Bool? {
   require known.size == circuit.label_count
 
-  claim result == outcomes.judged(circuit, known)
+  claim result == filled_circuits.judged(circuit, known)
 
-  proof outcomes.agree_with_a_verdict(circuit, known)
+  proof filled_circuits.agree_with_a_verdict(circuit, known)
   circuit.plain_verdict(known) else (try Search.of(circuit, known)).agreed()
 }
 
@@ -129,7 +129,7 @@ fn Search.build_scenario(self, number: Int) -> List<Bool?> {
       @labels.has(other) or scenario[other] == @known[other]
     }
 
-    proof numbering.shifting_reads_a_bit(number, at)
+    proof scenario_numbers.shifting_reads_a_bit(number, at)
     scenario[label] = (number >> at) % 2 == 1
   }
 
@@ -152,7 +152,7 @@ fn Search.verdicts(self, scenario: [Bool?]) -> List<Bool?> {
       @base_verdicts[at] == @circuit.verdict(at, scenario)
     }
   } by {
-    verdicts.is_unaffected(@circuit, at, @labels, @known, scenario)
+    plain_verdicts.is_unaffected(@circuit, at, @labels, @known, scenario)
   }
 
   var revised = copy @base_verdicts
@@ -171,11 +171,11 @@ fn Search.verdicts(self, scenario: [Bool?]) -> List<Bool?> {
 
 // Returns the yes or the no that every scenario gives, and so every filling, if there is one.
 fn Search.agreed(self) -> Bool? {
-  claim result == outcomes.agreed(@circuit, @known)
+  claim result == filled_circuits.agreed(@circuit, @known)
 
   proof every_scenario_is_tried(self)
-  proof repeats.are_enough_to_settle(@circuit, @known, true)
-  proof repeats.are_enough_to_settle(@circuit, @known, false)
+  proof repeated_labels.are_enough_to_settle(@circuit, @known, true)
+  proof repeated_labels.are_enough_to_settle(@circuit, @known, false)
   first = try @verdicts(@build_scenario(0))[0]
   var number = 1
   while number < @count() {
@@ -226,10 +226,10 @@ fn Search.run_verdict(self, start: Int, low_bits: Int) -> Bool? {
     prove every at in low_bits..@labels.size {
       is_bit_set(number, at) == is_bit_set(start, at)
     } by {
-      numbering.runs_share_high_bits(start, low_bits, number, at)
+      scenario_numbers.runs_share_high_bits(start, low_bits, number, at)
     }
 
-    verdicts.stands(@circuit, 0, shared, @scenario(number))
+    plain_verdicts.stands(@circuit, 0, shared, @scenario(number))
   }
 
   @verdicts(shared)[0]
@@ -239,7 +239,7 @@ fn Search.run_verdict(self, start: Int, low_bits: Int) -> Bool? {
 fn Search.reasons(self) -> List<Bool> {
   claim result.size == @known.size
   claim every label in 0..@known.size {
-    result[label] == repeats.is_reason(@circuit, @known, label)
+    result[label] == repeated_labels.is_reason(@circuit, @known, label)
   }
 
   proof every_scenario_is_tried(self)
@@ -271,10 +271,10 @@ fn Search.reasons(self) -> List<Bool> {
 fn Search.worth_asking(self) -> List<Bool> {
   claim result.size == @known.size
   claim every label in 0..@known.size {
-    result[label] == outcomes.can_matter(@circuit, 0, @known, label)
+    result[label] == filled_circuits.can_matter(@circuit, 0, @known, label)
   } by {
     every_scenario_is_tried(self)
-    asking.finds_what_matters(@circuit, @known, label)
+    labels_that_matter.finds_what_matters(@circuit, @known, label)
   }
 
   var can_matter = List.filled(@known.size, false)
@@ -335,7 +335,7 @@ fn Search.leaves_the_same(self, one: [Bool?], other: [Bool?]) -> Bool {
   prove every at in 0..@base_verdicts.size {
     if keep_the_rest and not @varied.has(at) { @circuit.is_alike(at, one, other) }
   } by {
-    verdicts.is_unaffected(@circuit, at, @labels, one, other)
+    plain_verdicts.is_unaffected(@circuit, at, @labels, one, other)
   }
 
   left = @verdicts(one)

@@ -8,11 +8,11 @@ import printf
 import ./brief
 import ./scenarios
 import ./formula { Formula }
-import ./laws/judging
-import ./laws/needing
-import ./laws/order { followed_by }
-import ./laws/outcomes
-import ./laws/repeats
+import ./laws/kept_rules
+import ./laws/lemmas/needed_reasons
+import ./laws/lemmas/listing_order { followed_by }
+import ./laws/lemmas/filled_circuits
+import ./laws/lemmas/repeated_labels
 import ./layout { Layout }
 
 // A user's release checks the generic code again for their own Label, and test/any_label.sh tries

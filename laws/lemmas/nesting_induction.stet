@@ -1,6 +1,6 @@
 // The inductions over a Nesting that the laws in proved.stet rest on.
-import ../truth { Facts }
-import ./rules { Nesting, agree, is_met, keeps_definite_facts, may_be_met, names }
+import ../../truth { Facts }
+import ../terms/nestings { Nesting, agree, is_met, keeps_definite_facts, may_be_met, names }
 
 pub proof fn met_may_be_met(nesting: Nesting, facts: Facts<Int>) {
   claim if is_met(nesting, facts) { may_be_met(nesting, facts) }

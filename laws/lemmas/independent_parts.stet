@@ -1,9 +1,9 @@
 // Where no open label is mentioned twice, each open part can be made yes or no, whatever the others
 // do. This builds the fillings that show it.
-import ../circuit { Circuit }
-import ./outcomes { Filling, is_true }
+import ../../circuit { Circuit }
+import ./filled_circuits { Filling, is_true }
 import ./tallies
-import ./verdicts { is_node }
+import ./plain_verdicts { is_node }
 
 // Whether the nodes in `first..end` mention no open label twice between them.
 pub spec fn are_independent(circuit: Circuit, first: Int, end: Int, known: [Bool?]) -> Bool {
@@ -74,13 +74,13 @@ pub proof fn splicing_changes_one_part(
     == circuit.tally(first, end, outer.fill(known), true)
       - Int(is_true(circuit, part, known, outer))
 
-  outcomes.only_mentions_matter(circuit, part, known, joined, inner)
+  filled_circuits.only_mentions_matter(circuit, part, known, joined, inner)
   prove every other in first..end {
     if other != part {
       circuit.verdict(other, joined.fill(known)) == circuit.verdict(other, outer.fill(known))
     }
   } by {
-    outcomes.only_mentions_matter(circuit, other, known, joined, outer)
+    filled_circuits.only_mentions_matter(circuit, other, known, joined, outer)
   }
 
   tallies.differ_by_one_part(circuit, first, end, part, joined.fill(known), outer.fill(known))
@@ -123,7 +123,7 @@ pub proof fn goes_either_way(circuit: Circuit, at: Int, known: [Bool?], holds: B
 
   claim is_true(circuit, at, known, toward(circuit, at, known, holds)) == holds
 
-  outcomes.is_two_valued(circuit, at, known, toward(circuit, at, known, holds))
+  filled_circuits.is_two_valued(circuit, at, known, toward(circuit, at, known, holds))
   if circuit.nodes[at] is :negation(part) { goes_either_way(circuit, part, known, not holds) }
   if circuit.nodes[at] is :at_least(_, first, end) {
     tallies.are_bounded(circuit, first, end, known)
@@ -157,7 +157,7 @@ pub proof fn raises(
   rest = raising(circuit, first + 1, end, known, count - Int(is_raised), skipped)
   raises(circuit, first + 1, end, known, count - Int(is_raised), skipped)
   if circuit.verdict(first, known) is none { goes_either_way(circuit, first, known, is_raised) }
-  outcomes.is_settled(circuit, first, known, own)
+  filled_circuits.is_settled(circuit, first, known, own)
   splicing_changes_one_part(circuit, first, end, first, known, own, rest)
   tallies.are_bounded(circuit, first + 1, end, known)
 }

@@ -1,8 +1,8 @@
 // Why it's enough to fill just the open labels that are repeated.
-import ../circuit { Circuit }
-import ./outcomes { Filling, is_always, is_true }
-import ./steering
-import ./verdicts { extends }
+import ../../circuit { Circuit }
+import ./filled_circuits { Filling, is_always, is_true }
+import ./independent_parts
+import ./plain_verdicts
 
 // What's known once just the open repeated labels are filled.
 pub spec fn scenario_of(circuit: Circuit, known: [Bool?], filling: Filling) -> [Bool?] {
@@ -32,12 +32,12 @@ pub spec fn is_reason(circuit: Circuit, known: [Bool?], label: Int) -> Bool {
 
 // Whether a kept rule has to give this label as a reason, or ask about it.
 pub spec fn names(circuit: Circuit, known: [Bool?], label: Int) -> Bool {
-  if circuit.verdict(0, known) is not none or not outcomes.is_judged_whole(circuit) {
+  if circuit.verdict(0, known) is not none or not filled_circuits.is_judged_whole(circuit) {
     return circuit.cites(0, known, label)
   }
 
-  if outcomes.agreed(circuit, known) is not none { return is_reason(circuit, known, label) }
-  outcomes.can_matter(circuit, 0, known, label)
+  if filled_circuits.agreed(circuit, known) is not none { return is_reason(circuit, known, label) }
+  filled_circuits.can_matter(circuit, 0, known, label)
 }
 
 // Fills the repeated labels as `first` does, and the rest as `second` does.
@@ -79,7 +79,7 @@ pub proof fn are_enough_to_settle(circuit: Circuit, known: [Bool?], holds: Bool)
 
   if all_agree {
     prove every filling: Filling { is_true(circuit, 0, known, filling) == holds } by {
-      outcomes.is_settled(circuit, 0, scenario_of(circuit, known, filling), filling)
+      filled_circuits.is_settled(circuit, 0, scenario_of(circuit, known, filling), filling)
     }
   }
 
@@ -88,12 +88,12 @@ pub proof fn are_enough_to_settle(circuit: Circuit, known: [Bool?], holds: Bool)
       circuit.verdict(0, scenario_of(circuit, known, filling)) == holds
     } by {
       scenario = scenario_of(circuit, known, filling)
-      against = steering.toward(circuit, 0, scenario, not holds)
+      against = independent_parts.toward(circuit, 0, scenario, not holds)
       if circuit.verdict(0, scenario) is none {
-        steering.goes_either_way(circuit, 0, scenario, not holds)
+        independent_parts.goes_either_way(circuit, 0, scenario, not holds)
       }
 
-      outcomes.is_settled(circuit, 0, scenario, against)
+      filled_circuits.is_settled(circuit, 0, scenario, against)
       fills_in_turn(circuit, known, filling, against)
     }
   }
@@ -126,7 +126,7 @@ pub proof fn reasons_are_mentioned(circuit: Circuit, known: [Bool?]) {
         circuit.times_mentioned(0, label) > 0
       }
     } by {
-      verdicts.cited_agrees(circuit, 0, scenario_of(circuit, known, filling), label)
+      plain_verdicts.cited_agrees(circuit, 0, scenario_of(circuit, known, filling), label)
     }
   }
 }

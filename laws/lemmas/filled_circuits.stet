@@ -1,8 +1,7 @@
 // What it means to fill a circuit's open labels. The claims about judging a rule as a whole are
 // written in these terms.
-import ../circuit { Circuit }
-import ./tallies
-import ./verdicts { is_node }
+import ../../circuit { Circuit }
+import ./plain_verdicts { is_node }
 
 // Makes these labels yes if they're open, and every other open label no.
 pub spec data Filling { yeses: List<Int> }
@@ -75,13 +74,13 @@ pub proof fn is_settled(circuit: Circuit, at: Int, known: [Bool?], filling: Fill
   claim circuit.verdict(at, known) is none
     or circuit.verdict(at, full) == circuit.verdict(at, known)
 
-  verdicts.stands(circuit, at, known, full)
+  plain_verdicts.stands(circuit, at, known, full)
   if circuit.verdict(at, full) is none {
-    verdicts.held_up_cites(circuit, at, full)
+    plain_verdicts.held_up_cites(circuit, at, full)
     prove every label in 0..known.size {
       if circuit.cites(at, full, label) { full[label] is none }
     } by {
-      verdicts.cited_agrees(circuit, at, full, label)
+      plain_verdicts.cited_agrees(circuit, at, full, label)
     }
   }
 }
@@ -118,8 +117,8 @@ pub proof fn only_mentions_matter(
   prove every label in 0..known.size {
     if circuit.cites(at, known, label) { one.fill(known)[label] == other.fill(known)[label] }
   } by {
-    verdicts.cited_agrees(circuit, at, known, label)
+    plain_verdicts.cited_agrees(circuit, at, known, label)
   }
 
-  verdicts.only_cited_matter(circuit, at, known, one.fill(known), other.fill(known))
+  plain_verdicts.only_cited_matter(circuit, at, known, one.fill(known), other.fill(known))
 }

@@ -1,17 +1,16 @@
 // The laws of answers, for a circuit that's judged, on both sides of the limit.
 import ../circuit { Circuit }
-import ./mattering
-import ./outcomes { Filling, can_matter, is_judged_whole, is_true, judged }
-import ./repeats { names, scenario_of }
-import ./verdicts { extends }
+import ./lemmas/filled_circuits { Filling, can_matter, is_judged_whole, is_true, judged }
+import ./lemmas/repeated_labels { names, scenario_of }
+import ./lemmas/plain_verdicts { extends }
 
 pub proof fn filling_in_keeps_a_verdict(circuit: Circuit, known: [Bool?], fuller: [Bool?]) {
   require known.size == circuit.label_count, extends(known, fuller)
 
   claim judged(circuit, known) is none or judged(circuit, fuller) == judged(circuit, known)
 
-  verdicts.stands(circuit, 0, known, fuller)
-  holds = outcomes.agreed(circuit, known) else return
+  plain_verdicts.stands(circuit, 0, known, fuller)
+  holds = filled_circuits.agreed(circuit, known) else return
   prove every filling: Filling { is_true(circuit, 0, fuller, filling) == holds } by {
     keeping_fills_alike(circuit, known, fuller, filling)
   }
@@ -29,21 +28,21 @@ pub proof fn reasons_are_enough(circuit: Circuit, known: [Bool?], other: [Bool?]
   claim judged(circuit, other) == holds
 
   if circuit.verdict(0, known) is not none {
-    verdicts.stands_on_cited(circuit, 0, known, other)
-    outcomes.agree_with_a_verdict(circuit, known)
+    plain_verdicts.stands_on_cited(circuit, 0, known, other)
+    filled_circuits.agree_with_a_verdict(circuit, known)
     return
   }
 
-  repeats.are_enough_to_settle(circuit, known, holds)
+  repeated_labels.are_enough_to_settle(circuit, known, holds)
   prove every filling: Filling { is_true(circuit, 0, other, filling) == holds } by {
     scenario = scenario_of(circuit, known, keeping(other, filling))
     prove every label in 0..known.size {
       if circuit.cites(0, scenario, label) { filling.fill(other)[label] == scenario[label] }
     } by {
-      verdicts.cited_agrees(circuit, 0, scenario, label)
+      plain_verdicts.cited_agrees(circuit, 0, scenario, label)
     }
 
-    verdicts.stands_on_cited(circuit, 0, scenario, filling.fill(other))
+    plain_verdicts.stands_on_cited(circuit, 0, scenario, filling.fill(other))
   }
 }
 
@@ -55,11 +54,11 @@ pub proof fn asking_settles_it(circuit: Circuit, known: [Bool?], fuller: [Bool?]
 
   claim judged(circuit, fuller) is not none
 
-  outcomes.agree_with_a_verdict(circuit, known)
+  filled_circuits.agree_with_a_verdict(circuit, known)
   all_no = Filling { yeses: [] }
   if not is_judged_whole(circuit) {
-    verdicts.only_cited_matter(circuit, 0, known, fuller, all_no.fill(fuller))
-    outcomes.is_settled(circuit, 0, fuller, all_no)
+    plain_verdicts.only_cited_matter(circuit, 0, known, fuller, all_no.fill(fuller))
+    filled_circuits.is_settled(circuit, 0, fuller, all_no)
     return
   }
 
@@ -84,9 +83,9 @@ pub proof fn nothing_else_settles_it(circuit: Circuit, known: [Bool?], fuller: [
 
   claim judged(circuit, fuller) is none
 
-  outcomes.agree_with_a_verdict(circuit, known)
+  filled_circuits.agree_with_a_verdict(circuit, known)
   if not is_judged_whole(circuit) {
-    verdicts.only_cited_matter(circuit, 0, known, known, fuller)
+    plain_verdicts.only_cited_matter(circuit, 0, known, known, fuller)
     return
   }
 
@@ -105,13 +104,13 @@ pub proof fn names_agree(circuit: Circuit, known: [Bool?]) {
   claim every label in 0..known.size {
     if names(circuit, known, label) { (known[label] is none) == (judged(circuit, known) is none) }
   } by {
-    if circuit.cites(0, known, label) { verdicts.cited_agrees(circuit, 0, known, label) }
+    if circuit.cites(0, known, label) { plain_verdicts.cited_agrees(circuit, 0, known, label) }
   }
 
   claim judged(circuit, known) is not none
     or any label in 0..known.size { names(circuit, known, label) }
 
-  outcomes.agree_with_a_verdict(circuit, known)
+  filled_circuits.agree_with_a_verdict(circuit, known)
   if judged(circuit, known) is none
       and every label in 0..known.size { not names(circuit, known, label) } {
     asking_settles_it(circuit, known, known)

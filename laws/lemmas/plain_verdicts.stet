@@ -1,5 +1,5 @@
 // What a circuit's verdicts and reasons mean, when each part is judged by itself.
-import ../circuit { Circuit }
+import ../../circuit { Circuit }
 import ./tallies
 
 // Whether `fuller` differs only on labels that `known` leaves open.

@@ -1,5 +1,5 @@
 // Compares nested calls with two-valued logic, tried on every way that the open facts could go.
-import ../truth { Truth }
+import ../../truth { Truth }
 
 const label_count = 5
 

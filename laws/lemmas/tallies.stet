@@ -1,5 +1,5 @@
 // Lemmas about the sums over a threshold's parts, which are the nodes in `first..end`.
-import ../circuit { Circuit }
+import ../../circuit { Circuit }
 
 pub proof fn are_bounded(circuit: Circuit, first: Int, end: Int, known: [Bool?]) {
   spec yeses = circuit.tally(first, end, known, true)

@@ -1,8 +1,8 @@
 // Why trying every scenario finds every label that can matter, and no other.
-import ../circuit { Circuit }
-import ./mattering
-import ./outcomes { Filling, can_matter, is_true }
-import ./repeats { in_turn, scenario_of }
+import ../../circuit { Circuit }
+import ./no_repeats
+import ./filled_circuits { Filling, can_matter, is_true }
+import ./repeated_labels { in_turn, scenario_of }
 
 // Whether this scenario shows that the label matters.
 pub spec fn shows(circuit: Circuit, known: [Bool?], scenario: [Bool?], label: Int) -> Bool {
@@ -71,12 +71,12 @@ proof fn flip_is_shown(circuit: Circuit, known: [Bool?], one: Filling, other: Fi
 
   flipped = scenario_of(circuit, known, other)
   if circuit.times_mentioned(0, label) <= 1 {
-    mattering.what_matters_is_cited(circuit, scenario, label)
+    no_repeats.what_matters_is_cited(circuit, scenario, label)
     return
   }
 
   if circuit.is_alike(0, scenario, flipped) {
-    mattering.alike_ends_the_same(circuit, 0, scenario, flipped, one)
+    no_repeats.alike_ends_the_same(circuit, 0, scenario, flipped, one)
   }
 }
 
@@ -88,7 +88,7 @@ proof fn shown_can_matter(circuit: Circuit, known: [Bool?], filling: Filling, la
   claim can_matter(circuit, 0, known, label)
 
   if holds_up(circuit, scenario, label) {
-    mattering.cited_can_matter(circuit, 0, scenario, label)
+    no_repeats.cited_can_matter(circuit, 0, scenario, label)
     prove every one: Filling {
       every other: Filling {
         if one.differs_only_at(other, label, known.size)
@@ -98,8 +98,8 @@ proof fn shown_can_matter(circuit: Circuit, known: [Bool?], filling: Filling, la
       }
     } by {
       // Each of the two fillings of the rest completes a filling of the whole.
-      repeats.fills_in_turn(circuit, known, filling, other)
-      repeats.fills_in_turn(circuit, known, filling, one)
+      repeated_labels.fills_in_turn(circuit, known, filling, other)
+      repeated_labels.fills_in_turn(circuit, known, filling, one)
       prove in_turn(circuit, filling, one)
         .differs_only_at(in_turn(circuit, filling, other), label, known.size)
     }
@@ -110,8 +110,8 @@ proof fn shown_can_matter(circuit: Circuit, known: [Bool?], filling: Filling, la
   denying = Filling { yeses: filling.yeses.filter(other => other != label) }
   flipped = scenario_of(circuit, known, denying)
   prove flipped == scenario.with_item_at(label, false)
-  if mattering.ends_the_same(circuit, 0, scenario, flipped) {
-    mattering.ending_the_same_is_alike(circuit, 0, scenario, flipped)
+  if no_repeats.ends_the_same(circuit, 0, scenario, flipped) {
+    no_repeats.ending_the_same_is_alike(circuit, 0, scenario, flipped)
   }
 
   prove every rest: Filling {

@@ -1,6 +1,6 @@
 // Stands for every way that a caller could nest the package's calls, so that a law can speak of
 // all of them. It's only here for proofs and tests.
-import ../truth { Answer, Fact, Facts }
+import ../../truth { Answer, Fact, Facts }
 
 pub type Nesting =
   | fact(Int)

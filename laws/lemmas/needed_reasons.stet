@@ -1,7 +1,7 @@
 // What it means for a yes or a no to need each of its reasons.
-import ../circuit { Circuit }
-import ./judging
-import ./outcomes { judged }
+import ../../circuit { Circuit }
+import ../kept_rules
+import ./filled_circuits { judged }
 
 // What's known of these labels, with every other left open.
 pub spec fn only(known: [Bool?], labels: [Size]) -> [Bool?] {
@@ -49,6 +49,6 @@ pub proof fn stays_needed(circuit: Circuit, given: [Bool?], left_out: Int, holds
       judged(circuit, without(fewer, label)) != holds
     }
   } by {
-    judging.filling_in_keeps_a_verdict(circuit, without(fewer, label), without(given, label))
+    kept_rules.filling_in_keeps_a_verdict(circuit, without(fewer, label), without(given, label))
   }
 }

@@ -1,9 +1,8 @@
 // Where no open label is mentioned twice, `cites` and `is_alike` are exact.
-import ../circuit { Circuit }
-import ./outcomes { Filling, can_matter, is_true }
-import ./steering { has_no_repeats, hinging, toward, waits_for }
-import ./tallies
-import ./verdicts { is_node }
+import ../../circuit { Circuit }
+import ./filled_circuits { Filling, can_matter, is_true }
+import ./independent_parts { has_no_repeats, hinging, toward, waits_for }
+import ./plain_verdicts { is_node }
 
 pub proof fn cited_can_matter(circuit: Circuit, at: Int, known: [Bool?], label: Int) {
   require has_no_repeats(circuit, at, known)
@@ -25,7 +24,7 @@ pub proof fn cited_can_matter(circuit: Circuit, at: Int, known: [Bool?], label: 
       prove every filling: Filling {
         is_true(circuit, part, known, filling) != is_true(circuit, at, known, filling)
       } by {
-        outcomes.is_two_valued(circuit, at, known, filling)
+        filled_circuits.is_two_valued(circuit, at, known, filling)
       }
     }
     :at_least(_, first, end) => prove every part in first..end {
@@ -33,7 +32,7 @@ pub proof fn cited_can_matter(circuit: Circuit, at: Int, known: [Bool?], label: 
         can_matter(circuit, at, known, label)
       }
     } by {
-      steering.part_has_no_repeats(circuit, first, end, part, known)
+      independent_parts.part_has_no_repeats(circuit, first, end, part, known)
       cited_can_matter(circuit, part, known, label)
       matters_to_the_whole(circuit, at, part, known, label)
     }
@@ -54,8 +53,10 @@ proof fn matters_to_the_whole(circuit: Circuit, at: Int, part: Int, known: [Bool
       }
     }
   } by {
-    steering.hinges(circuit, at, part, known, one)
-    steering.hinges(circuit, at, part, known, other)  // So the whole flips as the part does.
+    independent_parts.hinges(circuit, at, part, known, one)
+
+    // So the whole flips as the part does.
+    independent_parts.hinges(circuit, at, part, known, other)
     hinged = hinging(circuit, at, part, known, one)
     prove hinged.differs_only_at(hinging(circuit, at, part, known, other), label, known.size)
   }
@@ -74,7 +75,7 @@ pub proof fn what_matters_is_cited(circuit: Circuit, known: [Bool?], label: Int)
       }
     }
   } by {
-    verdicts.only_cited_matter(circuit, 0, known, one.fill(known), other.fill(known))
+    plain_verdicts.only_cited_matter(circuit, 0, known, one.fill(known), other.fill(known))
   }
 }
 
@@ -98,8 +99,8 @@ pub proof fn alike_ends_the_same(
 
   claim is_true(circuit, at, one, filling) == is_true(circuit, at, other, filling)
 
-  outcomes.is_settled(circuit, at, one, filling)
-  outcomes.is_settled(circuit, at, other, filling)
+  filled_circuits.is_settled(circuit, at, one, filling)
+  filled_circuits.is_settled(circuit, at, other, filling)
   if circuit.verdict(at, one) is not none { return }
   if circuit.nodes[at] is :negation(part) {
     alike_ends_the_same(circuit, part, one, other, filling)
@@ -133,8 +134,8 @@ proof fn gain_the_same(
 
   if first == end { return }
   gain_the_same(circuit, first + 1, end, one, other, filling)
-  outcomes.is_settled(circuit, first, one, filling)
-  outcomes.is_settled(circuit, first, other, filling)
+  filled_circuits.is_settled(circuit, first, one, filling)
+  filled_circuits.is_settled(circuit, first, other, filling)
   if circuit.is_alike(first, one, other) {
     alike_ends_the_same(circuit, first, one, other, filling)
   }
@@ -155,8 +156,8 @@ pub proof fn ending_the_same_is_alike(circuit: Circuit, at: Int, one: [Bool?], o
     prove every filling: Filling {
       is_true(circuit, part, one, filling) == is_true(circuit, part, other, filling)
     } by {
-      outcomes.is_two_valued(circuit, at, one, filling)
-      outcomes.is_two_valued(circuit, at, other, filling)
+      filled_circuits.is_two_valued(circuit, at, one, filling)
+      filled_circuits.is_two_valued(circuit, at, other, filling)
     }
 
     ending_the_same_is_alike(circuit, part, one, other)
@@ -168,7 +169,7 @@ pub proof fn ending_the_same_is_alike(circuit: Circuit, at: Int, one: [Bool?], o
       circuit.is_alike(part, one, other)
     }
   } by {
-    steering.part_has_no_repeats(circuit, first, end, part, other)
+    independent_parts.part_has_no_repeats(circuit, first, end, part, other)
 
     // Start from whichever side leaves the part open.
     if circuit.verdict(part, one) is none {
@@ -191,9 +192,12 @@ proof fn verdict_is_shared(circuit: Circuit, at: Int, one: [Bool?], other: [Bool
 
   holds = circuit.verdict(at, one) else return
   against = toward(circuit, at, other, not holds)
-  if circuit.verdict(at, other) is none { steering.goes_either_way(circuit, at, other, not holds) }
-  outcomes.is_settled(circuit, at, one, against)
-  outcomes.is_settled(circuit, at, other, against)
+  if circuit.verdict(at, other) is none {
+    independent_parts.goes_either_way(circuit, at, other, not holds)
+  }
+
+  filled_circuits.is_settled(circuit, at, one, against)
+  filled_circuits.is_settled(circuit, at, other, against)
 }
 
 // The threshold hinges on the part under `one`. It goes both ways then, so it has to hinge on the
@@ -205,7 +209,7 @@ proof fn part_ends_the_same(circuit: Circuit, at: Int, part: Int, one: [Bool?], 
   claim ends_the_same(circuit, part, one, other)
 
   :at_least(needed, first, end) = circuit.nodes[at] else return
-  outer = steering.one_short(circuit, at, part, one)
+  outer = independent_parts.one_short(circuit, at, part, one)
   rest =
     circuit.tally(first, end, outer.fill(other), true) - Int(is_true(circuit, part, other, outer))
   prove every inner: Filling {
@@ -213,14 +217,14 @@ proof fn part_ends_the_same(circuit: Circuit, at: Int, part: Int, one: [Bool?], 
       == (rest + Int(is_true(circuit, part, other, inner)) >= needed)
   } by {
     hinged = hinging(circuit, at, part, one, inner)
-    steering.hinges(circuit, at, part, one, inner)
-    steering.splicing_changes_one_part(circuit, first, end, part, other, inner, outer)
+    independent_parts.hinges(circuit, at, part, one, inner)
+    independent_parts.splicing_changes_one_part(circuit, first, end, part, other, inner, outer)
     prove is_true(circuit, at, one, hinged) == is_true(circuit, at, other, hinged)
   }
 
-  steering.part_has_no_repeats(circuit, first, end, part, one)
-  steering.goes_either_way(circuit, part, one, true)
-  steering.goes_either_way(circuit, part, one, false)
+  independent_parts.part_has_no_repeats(circuit, first, end, part, one)
+  independent_parts.goes_either_way(circuit, part, one, true)
+  independent_parts.goes_either_way(circuit, part, one, false)
 }
 
 // Otherwise a filling that just meets the threshold under one would fall short under the other.
@@ -237,13 +241,13 @@ proof fn as_many_are_met(circuit: Circuit, at: Int, one: [Bool?], other: [Bool?]
 
   :at_least(needed, first, end) = circuit.nodes[at] else return
   lacking = needed - circuit.tally(first, end, one, true)
-  just_met = steering.raising(circuit, first, end, one, lacking, end)
-  steering.raises(circuit, first, end, one, lacking, end)
+  just_met = independent_parts.raising(circuit, first, end, one, lacking, end)
+  independent_parts.raises(circuit, first, end, one, lacking, end)
   gain_the_same(circuit, first, end, one, other, just_met)
   prove is_true(circuit, at, one, just_met) and is_true(circuit, at, other, just_met)
 
-  just_short = steering.raising(circuit, first, end, one, lacking - 1, end)
-  steering.raises(circuit, first, end, one, lacking - 1, end)
+  just_short = independent_parts.raising(circuit, first, end, one, lacking - 1, end)
+  independent_parts.raises(circuit, first, end, one, lacking - 1, end)
   gain_the_same(circuit, first, end, one, other, just_short)
   prove not is_true(circuit, at, one, just_short) and not is_true(circuit, at, other, just_short)
 }
