@@ -1,10 +1,10 @@
 // Leaves the needless reasons out of a circuit's yes or no.
 import ./circuit { Circuit }
-import ./scenarios { Finding }
 import ./laws/kept_rules
-import ./laws/lemmas/needed_reasons { is_just_enough, only, without }
-import ./laws/lemmas/filled_circuits { judged }
-import ./laws/lemmas/repeated_labels { names }
+import ./laws/lemmas/needed_reasons
+import ./laws/terms/brevity { is_just_enough, only, without }
+import ./laws/terms/judgment { judged, names }
+import ./scenarios { Finding }
 
 // Two reasons may each be needless only while the other is given, so they go one at a time.
 pub fn shortened_finding(circuit: Circuit, known: [Bool?]) -> Finding {

@@ -124,7 +124,7 @@ fn add_last<Label: Key + Copy + Owned>(edit listed: Set<Fact<Label>>, reason: Fa
 pub spec fn Answer.listing(self) -> [Fact<Label>] {
   opaque
 
-  listing_order.log_then_keys(@put_first, @reasons.keys())
+  order.log_then_keys(@put_first, @reasons.keys())
 }
 
 // Whichever Set `merged_with` adds to, the left side's reasons are listed before the right side's.
@@ -135,11 +135,9 @@ proof fn merging_keeps_the_order<Label: Key + Copy + Owned>(
   spec in_order = followed_by(left.listing(), right.listing())
 
   claim followed_by([], right.listing()) == right.listing()
-  claim in_order == listing_order.log_then_keys(
-    left.put_first,
-    followed_by(left.reasons.keys(), right.listing()),
-  )
-  claim in_order == listing_order.log_then_keys(
+  claim in_order
+    == order.log_then_keys(left.put_first, followed_by(left.reasons.keys(), right.listing()))
+  claim in_order == order.log_then_keys(
     right.put_first + left.listing().reversed(),
     followed_by(right.reasons.keys(), left.listing()),
   )

@@ -103,7 +103,7 @@ pub fn Rule.shortcuts(self, facts: Facts<Label>) -> List<Shortcut<Label>> {
 fn Facts.judge(self, layout: Layout<Label>) -> Answer<Label> {
   spec known = layout.labels.map(label => @truth_of(label).to_bool())
 
-  claim result.truth.to_bool() == filled_circuits.judged(layout.circuit, known)
+  claim result.truth.to_bool() == judgment.judged(layout.circuit, known)
   claim every reason: Fact<Label> {
     result.reasons.has(reason) == @is_judged_reason(layout, reason)
   }
@@ -116,7 +116,7 @@ fn Facts.judge(self, layout: Layout<Label>) -> Answer<Label> {
 fn Facts.brief(self, layout: Layout<Label>) -> Answer<Label> {
   spec known = layout.labels.map(label => @truth_of(label).to_bool())
 
-  claim result.truth.to_bool() == filled_circuits.judged(layout.circuit, known)
+  claim result.truth.to_bool() == judgment.judged(layout.circuit, known)
   claim every reason in result.reasons { @is_judged_reason(layout, reason) }
   claim if result.truth is :unknown | :contradictory {
     every reason: Fact<Label> {
@@ -125,17 +125,13 @@ fn Facts.brief(self, layout: Layout<Label>) -> Answer<Label> {
   }
 
   claim if result.truth is :yes | :no {
-    needed_reasons.is_just_enough(
-      layout.circuit,
-      result.known_of(layout.labels),
-      result.truth.to_bool(),
-    )
+    brevity.is_just_enough(layout.circuit, result.known_of(layout.labels), result.truth.to_bool())
   }
 
   proof kept_rules.names_agree(layout.circuit, known)
   finding = brief.shortened_finding(layout.circuit, @known_of(layout.labels))
   answer = @answer(finding.verdict, layout.labels_of(finding.labels))
-  prove answer.known_of(layout.labels) == needed_reasons.only(known, finding.labels)
+  prove answer.known_of(layout.labels) == brevity.only(known, finding.labels)
   answer
 }
 
@@ -192,7 +188,7 @@ pub spec fn Rule.has_mentions(self, total: Int) -> Bool {
 spec fn Facts.is_judged_reason(self, layout: Layout<Label>, reason: Fact<Label>) -> Bool {
   known = layout.labels.map(label => @truth_of(label).to_bool())
   reason.truth == @truth_of(reason.label) and any number, label in layout.labels {
-    label == reason.label and repeated_labels.names(layout.circuit, known, number)
+    label == reason.label and judgment.names(layout.circuit, known, number)
   }
 }
 

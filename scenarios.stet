@@ -4,12 +4,13 @@
 // does that to just the open labels that are repeated. It leaves no open label that's mentioned
 // twice, and then it's exact to judge each part by itself.
 import ./circuit { Circuit, is_descending }
+import ./laws/lemmas/filled_circuits
 import ./laws/lemmas/labels_that_matter { holds_up, makes_a_difference, shows }
 import ./laws/lemmas/no_repeats
-import ./laws/lemmas/scenario_numbers { filling_of, is_bit_set, number_of }
-import ./laws/lemmas/filled_circuits { Filling, is_judged_whole }
-import ./laws/lemmas/repeated_labels { scenario_of }
 import ./laws/lemmas/plain_verdicts { differ_only_at }
+import ./laws/lemmas/repeated_labels
+import ./laws/lemmas/scenario_numbers { filling_of, is_bit_set, number_of }
+import ./laws/terms/judgment { Filling, is_judged_whole, scenario_of }
 
 // Each repeated label doubles the work.
 const max_repeated_labels = 12
@@ -38,9 +39,9 @@ pub fn judged_finding(circuit: Circuit, known: [Bool?]) -> Finding {
   require known.size == circuit.label_count
 
   claim every label in result.labels { label < circuit.label_count }
-  claim result.verdict == filled_circuits.judged(circuit, known)
+  claim result.verdict == judgment.judged(circuit, known)
   claim every label in 0..known.size {
-    result.labels.has(label) == repeated_labels.names(circuit, known, label)
+    result.labels.has(label) == judgment.names(circuit, known, label)
   }
 
   proof filled_circuits.agree_with_a_verdict(circuit, known)
@@ -59,7 +60,7 @@ pub fn judged_finding(circuit: Circuit, known: [Bool?]) -> Finding {
   }
 
   prove every label in 0..known.size {
-    if filled_circuits.can_matter(circuit, 0, known, label) { circuit.cites(0, known, label) }
+    if judgment.can_matter(circuit, 0, known, label) { circuit.cites(0, known, label) }
   } by {
     no_repeats.what_matters_is_cited(circuit, known, label)
   }
@@ -72,7 +73,7 @@ pub fn judged_finding(circuit: Circuit, known: [Bool?]) -> Finding {
 pub fn judged_verdict(circuit: Circuit, known: [Bool?]) -> Bool? {
   require known.size == circuit.label_count
 
-  claim result == filled_circuits.judged(circuit, known)
+  claim result == judgment.judged(circuit, known)
 
   proof filled_circuits.agree_with_a_verdict(circuit, known)
   circuit.plain_verdict(known) else (try Search.of(circuit, known)).agreed()
@@ -171,7 +172,7 @@ fn Search.verdicts(self, scenario: [Bool?]) -> List<Bool?> {
 
 // Returns the yes or the no that every scenario gives, and so every filling, if there is one.
 fn Search.agreed(self) -> Bool? {
-  claim result == filled_circuits.agreed(@circuit, @known)
+  claim result == judgment.agreed(@circuit, @known)
 
   proof every_scenario_is_tried(self)
   proof repeated_labels.are_enough_to_settle(@circuit, @known, true)
@@ -239,7 +240,7 @@ fn Search.run_verdict(self, start: Int, low_bits: Int) -> Bool? {
 fn Search.reasons(self) -> List<Bool> {
   claim result.size == @known.size
   claim every label in 0..@known.size {
-    result[label] == repeated_labels.is_reason(@circuit, @known, label)
+    result[label] == judgment.is_reason(@circuit, @known, label)
   }
 
   proof every_scenario_is_tried(self)
@@ -271,7 +272,7 @@ fn Search.reasons(self) -> List<Bool> {
 fn Search.worth_asking(self) -> List<Bool> {
   claim result.size == @known.size
   claim every label in 0..@known.size {
-    result[label] == filled_circuits.can_matter(@circuit, 0, @known, label)
+    result[label] == judgment.can_matter(@circuit, 0, @known, label)
   } by {
     every_scenario_is_tried(self)
     labels_that_matter.finds_what_matters(@circuit, @known, label)

@@ -6,14 +6,14 @@ part answer, connectives, facts, reason_order, rule
 
 import printf
 import ./brief
-import ./scenarios
 import ./formula { Formula }
 import ./laws/kept_rules
-import ./laws/lemmas/needed_reasons
-import ./laws/lemmas/listing_order { followed_by }
-import ./laws/lemmas/filled_circuits
-import ./laws/lemmas/repeated_labels
+import ./laws/lemmas/listing_order
+import ./laws/terms/brevity
+import ./laws/terms/judgment
+import ./laws/terms/order { followed_by }
 import ./layout { Layout }
+import ./scenarios
 
 // A user's release checks the generic code again for their own Label, and test/any_label.sh tries
 // that. It has to prove each guard without long claims, each `proved require`, and every step of a

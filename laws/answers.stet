@@ -1,8 +1,7 @@
-// The laws that compare several calls. This file is only here for its proofs, and the package's
-// users can't import it.
+// The laws that the package promises of answers. Each compares several calls.
+import ../truth { Answer, Fact, Facts, Truth }
 import ./lemmas/nesting_induction
 import ./terms/nestings { Nesting, ask, keeps_definite_facts }
-import ../truth { Answer, Fact, Facts, Truth }
 
 pub proof fn equality_ignores_only_order(left: Answer<Int>, right: Answer<Int>) {
   claim (left == right)

@@ -1,8 +1,11 @@
-// The laws of answers, for a circuit that's judged, on both sides of the limit.
+// The laws that the package promises of a kept rule's judged answer, on both sides of the limit.
 import ../circuit { Circuit }
-import ./lemmas/filled_circuits { Filling, can_matter, is_judged_whole, is_true, judged }
-import ./lemmas/repeated_labels { names, scenario_of }
-import ./lemmas/plain_verdicts { extends }
+import ./lemmas/filled_circuits { keeping, keeping_fills_alike, the_rest_cannot_matter }
+import ./lemmas/plain_verdicts
+import ./lemmas/repeated_labels
+import ./terms/judgment {
+  Filling, agreed, extends, is_judged_whole, is_true, judged, names, scenario_of,
+}
 
 pub proof fn filling_in_keeps_a_verdict(circuit: Circuit, known: [Bool?], fuller: [Bool?]) {
   require known.size == circuit.label_count, extends(known, fuller)
@@ -10,7 +13,7 @@ pub proof fn filling_in_keeps_a_verdict(circuit: Circuit, known: [Bool?], fuller
   claim judged(circuit, known) is none or judged(circuit, fuller) == judged(circuit, known)
 
   plain_verdicts.stands(circuit, 0, known, fuller)
-  holds = filled_circuits.agreed(circuit, known) else return
+  holds = agreed(circuit, known) else return
   prove every filling: Filling { is_true(circuit, 0, fuller, filling) == holds } by {
     keeping_fills_alike(circuit, known, fuller, filling)
   }
@@ -115,58 +118,4 @@ pub proof fn names_agree(circuit: Circuit, known: [Bool?]) {
       and every label in 0..known.size { not names(circuit, known, label) } {
     asking_settles_it(circuit, known, known)
   }
-}
-
-// Agrees with `known`, and otherwise with `filling`.
-spec fn keeping(known: [Bool?], filling: Filling) -> Filling {
-  opaque
-
-  claim every label in 0..known.size {
-    result.yeses.has(label) == (known[label] else filling.yeses.has(label))
-  }
-
-  Filling {
-    yeses: range_list(0, known.size).filter(label => known[label] else filling.yeses.has(label)),
-  }
-}
-
-proof fn keeping_fills_alike(circuit: Circuit, known: [Bool?], fuller: [Bool?], filling: Filling) {
-  require known.size == circuit.label_count, extends(known, fuller)
-
-  claim is_true(circuit, 0, fuller, filling) == is_true(circuit, 0, known, keeping(fuller, filling))
-}
-
-// Labels that can't matter alone can't matter together, since they can be flipped one at a time.
-proof fn the_rest_cannot_matter(
-  circuit: Circuit,
-  known: [Bool?],
-  one: Filling,
-  other: Filling,
-  end: Int,
-) {
-  require known.size == circuit.label_count, 0 <= end <= known.size
-  require every label in 0..known.size {
-    if label >= end or can_matter(circuit, 0, known, label) {
-      one.yeses.has(label) == other.yeses.has(label)
-    }
-  }
-
-  decreases end
-
-  claim is_true(circuit, 0, known, one) == is_true(circuit, 0, known, other)
-
-  if end == 0 { return }
-
-  last = end - 1
-  if one.yeses.has(last) == other.yeses.has(last) {
-    the_rest_cannot_matter(circuit, known, one, other, last)
-    return
-  }
-
-  nearer = Filling {
-    yeses: one.yeses.filter(label => label != last) + other.yeses.filter(label => label == last),
-  }
-
-  prove one.differs_only_at(nearer, last, known.size) and not can_matter(circuit, 0, known, last)
-  the_rest_cannot_matter(circuit, known, nearer, other, last)
 }

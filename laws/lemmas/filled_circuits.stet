@@ -1,59 +1,7 @@
-// What it means to fill a circuit's open labels. The claims about judging a rule as a whole are
-// written in these terms.
+// Lemmas about a circuit whose open labels have all been filled.
 import ../../circuit { Circuit }
+import ../terms/judgment { Filling, agreed, can_matter, extends, is_true }
 import ./plain_verdicts { is_node }
-
-// Makes these labels yes if they're open, and every other open label no.
-pub spec data Filling { yeses: List<Int> }
-
-pub spec fn Filling.fill(self, known: [Bool?]) -> [Bool?] {
-  opaque
-
-  claim result.size == known.size
-  claim every label in 0..known.size { result[label] == (known[label] else @yeses.has(label)) }
-
-  range_list(0, known.size).map(label => some(known[label] else @yeses.has(label)))
-}
-
-// Whether the node is true under this filling.
-pub spec fn is_true(circuit: Circuit, at: Int, known: [Bool?], filling: Filling) -> Bool {
-  circuit.verdict(at, filling.fill(known)) == true
-}
-
-pub spec fn is_always(circuit: Circuit, known: [Bool?], holds: Bool) -> Bool {
-  every filling: Filling { is_true(circuit, 0, known, filling) == holds }
-}
-
-// The yes or the no that every filling gives, if there is one.
-pub spec fn agreed(circuit: Circuit, known: [Bool?]) -> Bool? {
-  if is_always(circuit, known, true) { return true }
-  if is_always(circuit, known, false) { false } else { none }
-}
-
-// Whether flipping this label alone flips the node, under some filling.
-pub spec fn can_matter(circuit: Circuit, at: Int, known: [Bool?], label: Int) -> Bool {
-  any one: Filling {
-    any other: Filling {
-      one.differs_only_at(other, label, known.size)
-        and is_true(circuit, at, known, one) != is_true(circuit, at, known, other)
-    }
-  }
-}
-
-pub spec fn Filling.differs_only_at(self, other: Filling, label: Int, label_count: Int) -> Bool {
-  every rest in 0..label_count { rest == label or @yeses.has(rest) == other.yeses.has(rest) }
-}
-
-pub spec fn is_judged_whole(circuit: Circuit) -> Bool { repeated_count(circuit) <= 12 }
-
-pub spec fn repeated_count(circuit: Circuit) -> Int {
-  range_list(0, circuit.label_count).count(label => circuit.times_mentioned(0, label) > 1)
-}
-
-// The verdict that a kept rule has to give.
-pub spec fn judged(circuit: Circuit, known: [Bool?]) -> Bool? {
-  if is_judged_whole(circuit) { agreed(circuit, known) } else { circuit.verdict(0, known) }
-}
 
 pub proof fn agree_with_a_verdict(circuit: Circuit, known: [Bool?]) {
   require known.size == circuit.label_count
@@ -121,4 +69,63 @@ pub proof fn only_mentions_matter(
   }
 
   plain_verdicts.only_cited_matter(circuit, at, known, one.fill(known), other.fill(known))
+}
+
+// Agrees with `known`, and otherwise with `filling`.
+pub spec fn keeping(known: [Bool?], filling: Filling) -> Filling {
+  opaque
+
+  claim every label in 0..known.size {
+    result.yeses.has(label) == (known[label] else filling.yeses.has(label))
+  }
+
+  Filling {
+    yeses: range_list(0, known.size).filter(label => known[label] else filling.yeses.has(label)),
+  }
+}
+
+pub proof fn keeping_fills_alike(
+  circuit: Circuit,
+  known: [Bool?],
+  fuller: [Bool?],
+  filling: Filling,
+) {
+  require known.size == circuit.label_count, extends(known, fuller)
+
+  claim is_true(circuit, 0, fuller, filling) == is_true(circuit, 0, known, keeping(fuller, filling))
+}
+
+// Labels that can't matter alone can't matter together, since they can be flipped one at a time.
+pub proof fn the_rest_cannot_matter(
+  circuit: Circuit,
+  known: [Bool?],
+  one: Filling,
+  other: Filling,
+  end: Int,
+) {
+  require known.size == circuit.label_count, 0 <= end <= known.size
+  require every label in 0..known.size {
+    if label >= end or can_matter(circuit, 0, known, label) {
+      one.yeses.has(label) == other.yeses.has(label)
+    }
+  }
+
+  decreases end
+
+  claim is_true(circuit, 0, known, one) == is_true(circuit, 0, known, other)
+
+  if end == 0 { return }
+
+  last = end - 1
+  if one.yeses.has(last) == other.yeses.has(last) {
+    the_rest_cannot_matter(circuit, known, one, other, last)
+    return
+  }
+
+  nearer = Filling {
+    yeses: one.yeses.filter(label => label != last) + other.yeses.filter(label => label == last),
+  }
+
+  prove one.differs_only_at(nearer, last, known.size) and not can_matter(circuit, 0, known, last)
+  the_rest_cannot_matter(circuit, known, nearer, other, last)
 }

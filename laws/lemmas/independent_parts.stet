@@ -1,9 +1,10 @@
 // Where no open label is mentioned twice, each open part can be made yes or no, whatever the others
 // do. This builds the fillings that show it.
 import ../../circuit { Circuit }
-import ./filled_circuits { Filling, is_true }
-import ./tallies
+import ../terms/judgment { Filling, is_true }
+import ./filled_circuits
 import ./plain_verdicts { is_node }
+import ./tallies
 
 // Whether the nodes in `first..end` mention no open label twice between them.
 pub spec fn are_independent(circuit: Circuit, first: Int, end: Int, known: [Bool?]) -> Bool {

@@ -1,8 +1,8 @@
 // Why trying every scenario finds every label that can matter, and no other.
 import ../../circuit { Circuit }
+import ../terms/judgment { Filling, can_matter, is_true, scenario_of }
 import ./no_repeats
-import ./filled_circuits { Filling, can_matter, is_true }
-import ./repeated_labels { in_turn, scenario_of }
+import ./repeated_labels { in_turn }
 
 // Whether this scenario shows that the label matters.
 pub spec fn shows(circuit: Circuit, known: [Bool?], scenario: [Bool?], label: Int) -> Bool {

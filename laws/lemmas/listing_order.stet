@@ -1,19 +1,5 @@
-// What "in the order of the parts" means, and the lemmas that the claims about it rest on.
-
-// `listed`, followed by each item of `more` that it doesn't have yet.
-pub spec fn followed_by<T: Equal + Exact>(listed: [T], more: [T]) -> [T] {
-  opaque
-
-  claim result.size >= listed.size
-  claim every item in result { listed.has(item) or more.has(item) }
-  claim every item in listed { result.has(item) }
-  claim every item in more { result.has(item) }
-  claim if listed.all_distinct(item => item) { result.all_distinct(item => item) }
-
-  last = more.last() else return listed
-  before = followed_by(listed, more[..more.size - 1])
-  if before.has(last) { before } else { before + [last] }
-}
+// Why the log in reason_order.stet keeps reasons in the order of the parts.
+import ../terms/order { followed_by, log_then_keys }
 
 pub proof fn one_more<T: Equal + Exact>(listed: [T], more: [T], at: Int) {
   spec before = followed_by(listed, more[..at])
@@ -58,11 +44,6 @@ pub proof fn distinct_items_are_kept<T: Equal + Exact>(items: [T]) {
   claim followed_by([], items) == items
 
   if not items.is_empty() { distinct_items_are_kept(items[..items.size - 1]) }
-}
-
-// The order of an answer's reasons, given its log and its Set's keys.
-pub spec fn log_then_keys<T: Equal + Exact>(log: [T], keys: [T]) -> [T] {
-  followed_by(followed_by([], log.reversed()), keys)
 }
 
 // To add an answer's reasons in order, it's enough to add its log and then its keys.

@@ -1,6 +1,7 @@
 // Where no open label is mentioned twice, `cites` and `is_alike` are exact.
 import ../../circuit { Circuit }
-import ./filled_circuits { Filling, can_matter, is_true }
+import ../terms/judgment { Filling, can_matter, is_true }
+import ./filled_circuits
 import ./independent_parts { has_no_repeats, hinging, toward, waits_for }
 import ./plain_verdicts { is_node }
 

@@ -1,12 +1,7 @@
 // What a circuit's verdicts and reasons mean, when each part is judged by itself.
 import ../../circuit { Circuit }
+import ../terms/judgment { extends }
 import ./tallies
-
-// Whether `fuller` differs only on labels that `known` leaves open.
-pub spec fn extends(known: [Bool?], fuller: [Bool?]) -> Bool {
-  fuller.size == known.size
-    and every label in 0..known.size { known[label] is none or fuller[label] == known[label] }
-}
 
 pub spec fn is_node(circuit: Circuit, at: Int, known: [Bool?]) -> Bool {
   0 <= at < circuit.nodes.size and known.size == circuit.label_count

@@ -1,44 +1,9 @@
 // Why it's enough to fill just the open labels that are repeated.
 import ../../circuit { Circuit }
-import ./filled_circuits { Filling, is_always, is_true }
+import ../terms/judgment { Filling, is_always, is_reason, is_true, scenario_of }
+import ./filled_circuits
 import ./independent_parts
 import ./plain_verdicts
-
-// What's known once just the open repeated labels are filled.
-pub spec fn scenario_of(circuit: Circuit, known: [Bool?], filling: Filling) -> [Bool?] {
-  opaque
-
-  claim result.size == known.size
-  claim every label in 0..known.size {
-    result[label]
-      == if known[label] is none and circuit.times_mentioned(0, label) > 1 {
-        some(filling.yeses.has(label))
-      } else {
-        known[label]
-      }
-  }
-
-  range_list(0, known.size).map(label => {
-    if circuit.times_mentioned(0, label) > 1 { filling.fill(known)[label] } else { known[label] }
-  })
-}
-
-// Whether the label is known, and is cited in some scenario.
-pub spec fn is_reason(circuit: Circuit, known: [Bool?], label: Int) -> Bool {
-  0 <= label < known.size and known[label] is not none and any filling: Filling {
-    circuit.cites(0, scenario_of(circuit, known, filling), label)
-  }
-}
-
-// Whether a kept rule has to give this label as a reason, or ask about it.
-pub spec fn names(circuit: Circuit, known: [Bool?], label: Int) -> Bool {
-  if circuit.verdict(0, known) is not none or not filled_circuits.is_judged_whole(circuit) {
-    return circuit.cites(0, known, label)
-  }
-
-  if filled_circuits.agreed(circuit, known) is not none { return is_reason(circuit, known, label) }
-  filled_circuits.can_matter(circuit, 0, known, label)
-}
 
 // Fills the repeated labels as `first` does, and the rest as `second` does.
 pub spec fn in_turn(circuit: Circuit, first: Filling, second: Filling) -> Filling {

@@ -1,5 +1,5 @@
 // Why counting up to 2^n tries every way to fill n labels.
-import ./filled_circuits { Filling }
+import ../terms/judgment { Filling }
 
 pub spec fn is_bit_set(number: Int, at: Int) -> Bool {
   if at <= 0 { number % 2 == 1 } else { is_bit_set(number / 2, at - 1) }
