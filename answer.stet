@@ -42,6 +42,13 @@ fn Answer.without_reasons(holds: Bool) -> Answer<Label> {
   Answer { truth: Truth.of(holds), reasons: Set() }
 }
 
+// Returns an answer whose only reason is this fact. If the fact is definite, the answer comes to
+// `holds`, whichever way the fact went. Otherwise the fact holds it up.
+fn Answer.resting_on(take reason: Fact<Label>, holds: Bool) -> Answer<Label> {
+  truth = if reason.truth.is_definite() { Truth.of(holds) } else { reason.truth }
+  Answer { truth, reasons: Set.of([reason]) }
+}
+
 // Returns the answer that separate reports of one fact give together. With none, it's unknown.
 pub fn pool<Label: Key + Copy + Owned>(label: Label, reports: [Truth]) -> Answer<Label> {
   claim result.truth.affirms() == any report in reports { report.affirms() }

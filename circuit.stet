@@ -88,6 +88,7 @@ pub fn Circuit.without_repeats(self, labels: [Size]) -> List<Size> {
 // Returns each label once, in order of first mention.
 pub fn Circuit.labels(self) -> List<Size> {
   claim every label in result { label < @label_count }
+  claim every label: Size { result.has(label) == (@times_mentioned(0, label) > 0) }
 
   @without_repeats(@mentions())
 }

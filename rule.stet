@@ -69,11 +69,15 @@ pub fn Rule.is_judged_whole(self) -> Bool { scenarios.is_within_limit(Layout.of(
 // Returns the answer that the rule gives on the facts reported so far. If it's judged as a whole,
 // that's yes or no exactly when every way of filling in the open facts agrees, and otherwise it
 // asks about just those that can matter.
-pub fn Rule.judge(self, facts: Facts<Label>) -> Answer<Label> { facts.judge(Layout.of(@formula)) }
+pub fn Rule.judge(self, facts: Facts<Label>) -> Answer<Label> {
+  facts.answer_to(Layout.of(@formula), :full)
+}
 
 // Returns the judged answer without its needless reasons. Those that remain give the same yes or no
 // alone, and wouldn't if any one were left out. An answer that's held up keeps all of its facts.
-pub fn Rule.brief(self, facts: Facts<Label>) -> Answer<Label> { facts.brief(Layout.of(@formula)) }
+pub fn Rule.brief(self, facts: Facts<Label>) -> Answer<Label> {
+  facts.answer_to(Layout.of(@formula), :brief)
+}
 
 // Resolving the fact `label` to `truth` would settle a rule as `outcome`. Both are yes or no.
 pub data Shortcut<Label: Key + Copy + Owned> { label: Label, truth: Truth, outcome: Truth }
@@ -100,101 +104,7 @@ pub fn Rule.shortcuts(self, facts: Facts<Label>) -> List<Shortcut<Label>> {
   shortcuts
 }
 
-fn Facts.judge(self, layout: Layout<Label>) -> Answer<Label> {
-  spec known = layout.labels.map(label => @truth_of(label).to_bool())
-
-  claim result.truth.to_bool() == judgment.judged(layout.circuit, known)
-  claim every reason: Fact<Label> {
-    result.reasons.has(reason) == @is_judged_reason(layout, reason)
-  }
-
-  proof kept_rules.names_agree(layout.circuit, known)
-  finding = scenarios.judged_finding(layout.circuit, @known_of(layout.labels))
-  @answer(finding.verdict, layout.labels_of(finding.labels))
-}
-
-fn Facts.brief(self, layout: Layout<Label>) -> Answer<Label> {
-  spec known = layout.labels.map(label => @truth_of(label).to_bool())
-
-  claim result.truth.to_bool() == judgment.judged(layout.circuit, known)
-  claim every reason in result.reasons { @is_judged_reason(layout, reason) }
-  claim if result.truth is :unknown | :contradictory {
-    every reason: Fact<Label> {
-      result.reasons.has(reason) == @is_judged_reason(layout, reason)
-    }
-  }
-
-  claim if result.truth is :yes | :no {
-    brevity.is_just_enough(layout.circuit, result.known_of(layout.labels), result.truth.to_bool())
-  }
-
-  proof kept_rules.names_agree(layout.circuit, known)
-  finding = brief.shortened_finding(layout.circuit, @known_of(layout.labels))
-  answer = @answer(finding.verdict, layout.labels_of(finding.labels))
-  prove answer.known_of(layout.labels) == brevity.only(known, finding.labels)
-  answer
-}
-
-fn Facts.known_of(self, labels: [Label]) -> List<Bool?> {
-  claim result.size == labels.size
-
-  labels.map(label => @truth_of(label).to_bool())
-}
-
-// Returns an answer whose reasons are the facts with these labels. They're all definite if there's
-// a verdict, and otherwise they're all open, so `and` passes every one of them on.
-fn Facts.answer(self, verdict: Bool?, labels: [Label]) -> Answer<Label> {
-  spec are_fitting = (verdict is not none or not labels.is_empty())
-    and every label in labels { @truth_of(label).is_definite() == (verdict is not none) }
-
-  claim if are_fitting { result.truth.to_bool() == verdict }
-  claim if are_fitting {
-    every reason: Fact<Label> {
-      result.reasons.has(reason)
-        == (labels.has(reason.label) and reason.truth == @truth_of(reason.label))
-    }
-  }
-
-  var joined = Answer<Label>.without_reasons(true)
-  for at, label in labels {
-    invariant if are_fitting {
-      joined.truth != :no and (joined.truth == :yes) == (at == 0 or verdict is not none)
-    }
-
-    invariant if are_fitting {
-      every reason: Fact<Label> {
-        joined.reasons.has(reason)
-          == (labels[..at].has(reason.label) and reason.truth == @truth_of(reason.label))
-      }
-    }
-
-    joined = joined.and(@as_reported(label))
-  }
-
-  if verdict == false { joined.not() } else { joined }
-}
-
-// Returns an answer that has this fact as its reason, and is yes if the fact is definite.
-fn Facts.as_reported(self, label: Label) -> Answer<Label> {
-  if @truth_of(label) == :no { @get(label).not() } else { @get(label) }
-}
-
 // Whether the rule's count is right for this many mentions.
 pub spec fn Rule.has_mentions(self, total: Int) -> Bool {
   @mention_count() == min(total, 9_223_372_036_854_775_807)
-}
-
-// Whether the judged answer has to give this reason.
-spec fn Facts.is_judged_reason(self, layout: Layout<Label>, reason: Fact<Label>) -> Bool {
-  known = layout.labels.map(label => @truth_of(label).to_bool())
-  reason.truth == @truth_of(reason.label) and any number, label in layout.labels {
-    label == reason.label and judgment.names(layout.circuit, known, number)
-  }
-}
-
-// What's known of each label from the answer's reasons alone.
-spec fn Answer.known_of(self, labels: [Label]) -> [Bool?] {
-  labels.map(label => {
-    if @cites(label, :yes) { some(true) } else if @cites(label, :no) { some(false) } else { none }
-  })
 }

@@ -55,7 +55,7 @@ pub fn judged_finding(circuit: Circuit, known: [Bool?]) -> Finding {
   if search.agreed() is some(verdict) {
     proof repeated_labels.reasons_are_mentioned(circuit, known)
     is_reason = search.reasons()
-    labels = circuit.without_repeats(circuit.mentions()).filter(label => is_reason[label])
+    labels = circuit.labels().filter(label => is_reason[label])
     return Finding { verdict, labels }
   }
 

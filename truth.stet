@@ -2,7 +2,7 @@
 
 pub module
 
-part answer, connectives, facts, reason_order, rule
+part answer, connectives, facts, reason_order, rule, rule_answers
 
 import printf
 import ./brief
