@@ -1,72 +1,110 @@
-// The tree that a Rule keeps. Judging visits its nodes thousands of times, so `not` and `threshold`
-// leave out those that would change no answer. A formula then has only a few for each mention.
+// The tree that a Rule keeps.
+//
+// Judging visits its nodes thousands of times, so `not` and `threshold` fold away those that would
+// change no answer, which leaves only a few for each mention. A fold always keeps what the formula
+// comes to, its reasons, and its mentions in their order.
 
 // Parts are Frozen, so that using a formula inside another doesn't copy it. A formula can be deeper
 // than the stack, so no code recurses over one.
+//
+// These are all the shapes that folding leaves. No part is a constant, so every part has a mention.
 pub type Formula<Label: Key + Copy + Owned> =
   | mention(Label)
+
+  // Its part isn't a negation.
   | negation(Frozen<Formula<Label>>)
+
+  // It has two parts or more, and needs from one to all of them.
   | at_least(Int, Frozen<List<Formula<Label>>>)
 
+  // Always comes to this, and has no mentions, such as `all` of nothing.
+  | constant(Bool)
+
+  // Always comes to this, with no reasons, such as at least 0 of a and b. It has one part or more,
+  // which are only there for their mentions.
+  | fixed_without_reasons(Bool, Frozen<List<Formula<Label>>>)
+
+  // Always comes to this, with the reasons of the parts that agree, such as a or b or a constant
+  // yes. It has one part or more.
+  | fixed_with_reasons(Bool, Frozen<List<Formula<Label>>>)
+
+// Negating leaves reasons and mentions alone, so two negations cancel out.
 pub fn Formula.not(self) -> Formula<Label> {
-  if self is :negation(part) { return part.value }
-  if @constant() is some(holds) { return Formula.regardless(not holds, []) }
-  :negation(Frozen.of(self))
+  match self {
+    :negation(part) => part.value
+    :constant(holds) => :constant(not holds)
+    else => :negation(Frozen.of(self))
+  }
 }
 
 pub fn Formula.threshold(needed: Int, take parts: List<Formula<Label>>) -> Formula<Label> {
   is_in_range = 0 < needed <= parts.size
-  already_met = parts.count(part => part.constant() == true)
-  parts.retain(part => part.constant() is none)
-  if not is_in_range { return Formula.regardless(needed <= 0, parts) }
 
+  // A constant has no reasons or mentions to lose, so it's just counted.
+  already_met = parts.count(part => part is :constant(true))
+  parts.retain(part => part is not :constant(_))
+
+  // A threshold that was written out of range has no reasons.
+  if not is_in_range { return fold_without_reasons(needed <= 0, parts) }
+
+  // One that its constants decide still has the reasons of the other parts that agree.
   still_needed = needed - already_met
-  if not 0 < still_needed <= parts.size { return Formula.overruled(still_needed <= 0, parts) }
+  if not 0 < still_needed <= parts.size { return fold_with_reasons(still_needed <= 0, parts) }
+
+  // One of one comes to what its part does, for the same reasons.
   if parts is [only] { only } else { :at_least(still_needed, Frozen.of(parts)) }
 }
 
-// Always comes to `holds`, with no reasons. The parts are only kept for their mentions.
-fn Formula.regardless(holds: Bool, parts: [Formula<Label>]) -> Formula<Label> {
-  :at_least(if holds { 0 } else { parts.size + 1 }, Frozen.of(parts.map(part => part.unwrapped())))
+fn fold_without_reasons<Label: Key + Copy + Owned>(
+  holds: Bool,
+  parts: [Formula<Label>],
+) -> Formula<Label> {
+  if parts.is_empty() { return :constant(holds) }
+  :fixed_without_reasons(holds, Frozen.of(parts.map(part => part.just_for_mentions())))
 }
 
-// Always comes to `holds`, with the reasons of the parts that agree.
-fn Formula.overruled(holds: Bool, take parts: List<Formula<Label>>) -> Formula<Label> {
-  if parts is [only] and only.foregone() == holds { return only }
-  if parts.all(part => part.foregone() == not holds) { return Formula.regardless(holds, parts) }
+fn fold_with_reasons<Label: Key + Copy + Owned>(
+  holds: Bool,
+  take parts: List<Formula<Label>>,
+) -> Formula<Label> {
+  // A lone part that always agrees passes on all of its reasons, so it can stand for the whole.
+  if parts is [only] and only.fixed_verdict() == holds { return only }
 
-  parts.push(Formula.regardless(holds, []))
-  :at_least(if holds { 1 } else { parts.size }, Frozen.of(parts))
+  // Parts that never agree pass on no reasons.
+  if parts.all(part => part.fixed_verdict() == not holds) {
+    return fold_without_reasons(holds, parts)
+  }
+
+  :fixed_with_reasons(holds, Frozen.of(parts))
 }
 
-// Returns what the formula comes to, if it has no labels.
-fn Formula.constant(self) -> Bool? {
-  if self is :at_least(needed, parts) and parts.is_empty() { needed <= 0 } else { none }
+// Returns what the formula always comes to, if its shape says so.
+fn Formula.fixed_verdict(self) -> Bool? {
+  match self {
+    :constant(holds) | :fixed_without_reasons(holds, _) | :fixed_with_reasons(holds, _) => holds
+    :negation(part) => match part.value {
+      :fixed_without_reasons(holds, _) | :fixed_with_reasons(holds, _) => not holds
+      else => none
+    }
+    :mention(_) | :at_least(_, _) => none
+  }
 }
 
-// Returns what the formula comes to, if it's from `regardless` or `overruled`, or negates one.
-fn Formula.foregone(self) -> Bool? {
-  if self is :negation(part) { not try part.foregone_threshold() } else { @foregone_threshold() }
-}
-
-fn Formula.foregone_threshold(self) -> Bool? {
-  :at_least(needed, parts) = self else return none
-  if 0 < needed <= parts.size { parts[parts.size - 1].constant() } else { needed <= 0 }
-}
-
-// Returns the innermost part that has all of the mentions.
-fn Formula.unwrapped(self) -> Formula<Label> {
+// Returns the innermost formula that has the same mentions. Its verdict and reasons may differ.
+fn Formula.just_for_mentions(self) -> Formula<Label> {
   var inner = self
-  while inner.only_labeled_part() is some(part) { inner = part }
+  while inner.only_part() is some(part) { inner = part }
   inner
 }
 
-fn Formula.only_labeled_part(self) -> Formula<Label>? {
-  if self is :negation(part) { return part.value }
-  :at_least(_, parts) = self else return none
-  match parts.value {
-    [only] => only
-    [only, last] if last.constant() is not none => only
-    else => none
+fn Formula.only_part(self) -> Formula<Label>? {
+  match self {
+    :negation(part) => part.value
+    :fixed_without_reasons(_, parts) | :fixed_with_reasons(_, parts) => if parts.value is [only] {
+      only
+    } else {
+      none
+    }
+    :mention(_) | :at_least(_, _) | :constant(_) => none
   }
 }
