@@ -42,11 +42,9 @@ fn Answer.without_reasons(holds: Bool) -> Answer<Label> {
   Answer { truth: Truth.of(holds), reasons: Set() }
 }
 
-// Returns an answer whose only reason is this fact. If the fact is definite, the answer comes to
-// `holds`, whichever way the fact went. Otherwise the fact holds it up.
-fn Answer.resting_on(take reason: Fact<Label>, holds: Bool) -> Answer<Label> {
-  truth = if reason.truth.is_definite() { Truth.of(holds) } else { reason.truth }
-  Answer { truth, reasons: Set.of([reason]) }
+// Makes a yes or a no come to `holds`, for the same reasons. An answer that's held up stays so.
+fn Answer.coming_to(take self, holds: Bool) -> Answer<Label> {
+  Answer { ..self, truth: if @truth.is_definite() { Truth.of(holds) } else { @truth } }
 }
 
 // Returns the answer that separate reports of one fact give together. With none, it's unknown.

@@ -21,10 +21,10 @@ pub fn Answer.and(take self, take other: Answer<Label>) -> Answer<Label> {
     == followed_by((old self).passed_on(result.truth), (old other).passed_on(result.truth))
 
   proof merging_keeps_the_order(self, other)
-  truth = both(@truth, other.truth)
-  if not @truth.accounts_for(truth) { return other }
-  if not other.truth.accounts_for(truth) { return self }
-  @merged_with(other)
+  if @truth.accounts_for(other.truth) { return @merged_with(other) }
+
+  // The sides disagree, so only one passes its reasons on.
+  if @truth == both(@truth, other.truth) { self } else { other }
 }
 
 // The same as `any` of the two.

@@ -22,7 +22,7 @@ pub fn Layout.of(whole: Formula<Label>) -> Layout<Label> {
     match formula {
       :mention(label) => {
         number = labels.position(label) else labels.size  // A new label gets the next number.
-        labels.add(label)
+        if number == labels.size { labels.add(label) }
         nodes.push(:mention(number))
       }
       :negation(part) => {

@@ -70,7 +70,7 @@ fn Facts.answer_citing(self, labels: [Label], verdict: Bool?) -> Answer<Label> {
       }
     }
 
-    whole = whole.and(Answer.resting_on(Fact { label, truth: @truth_of(label) }, holds))
+    whole = whole.and(@get(label).coming_to(holds))
   }
 
   whole
