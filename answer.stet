@@ -37,12 +37,13 @@ pub fn fact<Label: Key + Copy + Owned>(label: Label, truth: Truth) -> Answer<Lab
   Answer { truth, reasons: Set.of([Fact { label, truth }]) }
 }
 
-// Its callers don't build the answer themselves, so a user's release needn't prove their steps.
+// For a user's release: this builds the Answer, so that callers with long proofs don't.
 fn Answer.without_reasons(holds: Bool) -> Answer<Label> {
   Answer { truth: Truth.of(holds), reasons: Set() }
 }
 
 // Makes a yes or a no come to `holds`, for the same reasons. An answer that's held up stays so.
+// For a user's release: this builds the Answer, so that a caller with a long proof doesn't.
 fn Answer.coming_to(take self, holds: Bool) -> Answer<Label> {
   Answer { ..self, truth: if @truth.is_definite() { Truth.of(holds) } else { @truth } }
 }

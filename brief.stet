@@ -10,8 +10,10 @@ import ./scenarios { Finding }
 pub fn shortened_finding(circuit: Circuit, known: [Bool?]) -> Finding {
   require known.size == circuit.label_count
 
-  claim result.verdict == judged(circuit, known)
+  // For a user's release: callers' guards need this short claim, apart from the long ones.
   claim every label in result.labels { label < circuit.label_count }
+
+  claim result.verdict == judged(circuit, known)
   claim every label in result.labels { names(circuit, known, label) }
   claim if result.verdict is none {
     every label in 0..known.size { result.labels.has(label) == names(circuit, known, label) }

@@ -28,8 +28,8 @@ pub fn Circuit.new(take nodes: List<Node>, label_count: Size) -> Circuit {
   Circuit { nodes, label_count }
 }
 
-// Counts a walk's steps, and takes no memory. A user's `must terminate` can't draw on claims about
-// the circuit, but it does know that a list can't grow forever.
+// Counts a walk's steps, and takes no memory.
+// For a user's release: the walks below end because this list can't grow forever.
 type Visits = List<()>
 
 // Returns the label of every mention, from left to right.

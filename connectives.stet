@@ -109,6 +109,7 @@ fn join_agreeing<Label: Key + Copy + Owned>(
   take parts: List<Answer<Label>>,
   whole: Truth,
 ) -> Answer<Label> {
+  // For a user's release: this is a condition of the claims, and not a `proved require`.
   spec hides_no_dispute = whole != :unknown
     or every part in old parts { part.truth != :contradictory }
 

@@ -3,18 +3,20 @@ import ./circuit { Circuit, Node }
 import ./formula { Formula }
 
 // A circuit, and the label that each of its numbers stands for.
+// For a user's release: the sizes are in a `where`, so that guards can use them without a claim.
 pub type Layout<Label: Key + Copy + Owned> {
   pub readonly circuit: Circuit,
   pub readonly labels: List<Label>,
 } where labels.size == circuit.label_count
-  // The key is wrapped, since a user's release can't prove this of a key that's just ().
+  // For a user's release: the key is wrapped, since this can't be proved of a key that's just ().
   claim @labels.all_distinct(label => some(label))
 
 pub fn Layout.of(whole: Formula<Label>) -> Layout<Label> {
   var labels = Set<Label>(), nodes = List<Node>()
   var formulas: List<Formula<Label>> = [whole]
   while nodes.size < formulas.size {
-    decreases Size.largest() - nodes.size  // A list can't grow forever.
+    // For a user's release: the loop ends because a list can't grow forever.
+    decreases Size.largest() - nodes.size
     invariant every at, node in nodes { node.fits(at, formulas.size, labels.size) }
 
     formula = copy formulas[nodes.size]
@@ -49,7 +51,8 @@ pub fn Layout.of(whole: Formula<Label>) -> Layout<Label> {
     }
   }
 
-  // A user's release needs this step if their label has () in it.
+  // For a user's release (this comment stops pruning):
+  // a label that has () in it needs this step.
   prove labels.keys().all_distinct(label => some(label))
   Layout { circuit: Circuit(nodes, labels.size), labels: labels.into_list() }
 }
@@ -60,6 +63,7 @@ fn out_of_range(holds: Bool, first: Size, end: Size) -> Node {
 }
 
 pub fn Layout.labels_of(self, numbers: [Size]) -> List<Label> {
+  // For a user's release: this is a plain `require`, and not a `proved require`.
   require every number in numbers { number < @labels.size }
 
   numbers.map(number => copy @labels[number])

@@ -12,8 +12,8 @@
 //   a b … x     x           x a b …
 //   a b … x     x a         a x b …
 //
-// A small answer, or one whose log has grown too long, is copied in order instead. Other code gets
-// the order from `reasons_in_order`, and other claims get it from `listing`.
+// If the right answer is small too, or its log has grown too long, it's copied onto the left one
+// instead. Other code gets the order from `reasons_in_order`, and other claims from `listing`.
 part of truth
 
 // Returns the reasons in the order of the parts that passed them on, which `reasons` may not keep.
@@ -32,7 +32,7 @@ pub fn Answer.reasons_in_order(self) -> List<Fact<Label>> {
 
 // Returns an answer with this one's reasons and then the other's. Both are yes, both are no, or
 // both are held up.
-// This is apart from `and`, so that a user's release needn't prove the claims there.
+// For a user's release: this builds the Answer, so that `and`, whose proof is long, doesn't.
 fn Answer.merged_with(take self, take other: Answer<Label>) -> Answer<Label> {
   require @truth.accounts_for(other.truth)
 
@@ -71,21 +71,28 @@ fn Answer.add_reasons_to(self, edit listed: Set<Fact<Label>>) {
   proof listing_order.keys_are_members(@reasons)
   proof listing_order.adding_in_turn(listed.keys(), @put_first, @reasons.keys())
 
-  // Pruning only tries our own labels. A user's need the steps here and below that have comments.
+  // For a user's release (this comment stops pruning):
+  // this restates Answer's claim in terms of keys, for the lemma below.
   prove every reason in @put_first { @reasons.keys().has(reason) }
   proof listing_order.members_are_kept(listed.keys(), @put_first, @reasons.keys())
   add_in_reverse(edit listed, @put_first)
   add_in_order(edit listed, @reasons)
-  proof listing_order.keys_are_members(listed)  // Now with the new keys.
+
+  // For a user's release (this comment stops pruning):
+  // what's known of the new keys also holds of the Set's members.
+  proof listing_order.keys_are_members(listed)
 }
 
+// Adds the reasons that `listed` lacks, from last to first.
 fn add_in_reverse<Label: Key + Copy + Owned>(edit listed: Set<Fact<Label>>, more: [Fact<Label>]) {
   claim listed.keys() == followed_by((old listed).keys(), more.reversed())
 
   for at in 0..more.size {
     invariant listed.keys() == followed_by((old listed).keys(), more.reversed()[..at])
 
-    proof listing_order.one_more((old listed).keys(), more.reversed(), at)  // What add_last does.
+    // For a user's release (this comment stops pruning):
+    // this shows that `add_last` keeps the invariant.
+    proof listing_order.one_more((old listed).keys(), more.reversed(), at)
     add_last(edit listed, more[more.size - 1 - at])
   }
 }
@@ -96,22 +103,32 @@ fn add_in_order<Label: Key + Copy + Owned>(edit listed: Set<Fact<Label>>, more: 
   claim every reason: Fact<Label> {
     listed.has(reason) == ((old listed).has(reason) or more.has(reason))
   } by {
-    // Only some labels need these, such as ().
+    // For a user's release (this comment stops pruning):
+    // this ties the old Set to its keys, as a label such as () needs.
     listing_order.keys_are_members(old listed)
-    listing_order.keys_are_members(more)  // What's added.
+
+    // For a user's release (this comment stops pruning):
+    // this ties the Set that's added to its keys.
+    listing_order.keys_are_members(more)
+
+    // For a user's release (this comment stops pruning):
+    // this ties the new Set to its keys.
     listing_order.keys_are_members(listed)
   }
 
   for at in 0..more.size {
-    // Stating this spares each user's release a search for it.
+    // For a user's release (this comment stops pruning):
+    // stating this invariant spares a search for it.
     invariant listed.keys() == followed_by((old listed).keys(), more.keys()[..at])
 
-    proof listing_order.one_more((old listed).keys(), more.keys(), at)  // What add_last does.
+    // For a user's release (this comment stops pruning):
+    // this shows that `add_last` keeps the invariant.
+    proof listing_order.one_more((old listed).keys(), more.keys(), at)
     add_last(edit listed, more.key_at(at))
   }
 }
 
-// The same as Set.add, with a claim that spares the loops above a long search.
+// For a user's release: this is Set.add, with a claim that spares the loops above a long search.
 fn add_last<Label: Key + Copy + Owned>(edit listed: Set<Fact<Label>>, reason: Fact<Label>) {
   spec before = (old listed).keys()
 

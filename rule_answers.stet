@@ -35,6 +35,7 @@ fn Facts.answer_to(self, layout: Layout<Label>, detail: Detail) -> Answer<Label>
 
 // Returns whether each label's fact is yes or no, and none if it's open.
 fn Facts.known_of(self, labels: [Label]) -> List<Bool?> {
+  // For a user's release: callers' guards need this short claim.
   claim result.size == labels.size
 
   labels.map(label => @truth_of(label).to_bool())
@@ -43,6 +44,7 @@ fn Facts.known_of(self, labels: [Label]) -> List<Bool?> {
 // Returns an answer with this verdict, whose reasons are the facts with these labels. They're all
 // definite if there's a verdict, and otherwise they're all open.
 fn Facts.answer_citing(self, labels: [Label], verdict: Bool?) -> Answer<Label> {
+  // For a user's release: this is a condition of the claims, and not a `proved require`.
   spec are_fitting = (verdict is not none or not labels.is_empty())
     and every label in labels { @truth_of(label).is_definite() == (verdict is not none) }
 

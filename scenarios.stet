@@ -38,7 +38,9 @@ pub data Finding { verdict: Bool?, labels: List<Size> }
 pub fn judged_finding(circuit: Circuit, known: [Bool?]) -> Finding {
   require known.size == circuit.label_count
 
+  // For a user's release: callers' guards need this short claim, apart from the long ones.
   claim every label in result.labels { label < circuit.label_count }
+
   claim result.verdict == judgment.judged(circuit, known)
   claim every label in 0..known.size {
     result.labels.has(label) == judgment.names(circuit, known, label)

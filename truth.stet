@@ -1,4 +1,6 @@
 // Truth that may be unknown or contradictory, and that carries its reasons.
+//
+// DEVELOPING.md maps the files, and explains the comments that begin "For a user's release".
 
 pub module
 
@@ -14,10 +16,6 @@ import ./laws/terms/judgment
 import ./laws/terms/order { followed_by }
 import ./layout { Layout }
 import ./scenarios
-
-// A user's release checks the generic code again for their own Label, and test/any_label.sh tries
-// that. It has to prove each guard without long claims, each `proved require`, and every step of a
-// function that builds a type with claims. So generic code keeps all of those short.
 
 // The claims only speak of calls that return, so a panic wouldn't break them.
 must not panic

@@ -12,7 +12,8 @@ pub proof fn one_more<T: Equal + Exact>(listed: [T], more: [T], at: Int) {
 
 pub proof fn keys_are_members<T: Key + Copy>(set: Set<T>) {
   claim every item: T { set.has(item) == set.keys().has(item) } by {
-    // Without this, it's a long search for a user whose label has () in it.
+    // For a user's release (this comment stops pruning):
+    // without this step, it's a long search if the label has () in it.
     if set.position(item) is some(at) { prove set.keys()[at] == item }
   }
 }
