@@ -1,7 +1,11 @@
 // Times rules with the diagnosis rule's shape and size, whose order, negations and facts are drawn.
-// It exits with 1 if a call takes over 3 seconds. test/speed.sh runs it as an optimized build.
+// It exits with 1 if a call takes over 3 seconds or is wrong. test/speed.sh runs it as an optimized
+// build.
 import random
-import truth { Facts, Rule, Truth }
+import truth { Facts, Rule, Shortcut, Truth }
+import ./helpers/timing { is_quick }
+
+const limit = 3s
 
 type Drawing { rng: random.Rng, facts: Facts<Text> }
 
@@ -45,22 +49,21 @@ fn Drawing.rule(edit self, diagnosis_count: Size) -> Rule<Text> {
   @joined(false, [listed, veteran].map(part => @joined(true, [@joined(true, conditions), part])))
 }
 
-fn is_quick(name: Str, call: fn() -> Size) -> Bool {
-  start = Clock.monotonic()
-  size = call()
-  taken = Clock.monotonic() - start
-  Console.print("{name}: {size} items, in {taken.ms()} ms")
-  taken <= 3s
-}
+fn settles(shortcut: Shortcut<Text>) -> Bool { shortcut.outcome.is_definite() }
 
 fn main() -> u8 {
   for seed in 0..32 {
     var drawing = Drawing { rng: random.new(u64(seed)), facts: Facts() }
     large = drawing.rule(3_000)
-    if not is_quick("brief {seed}", () => large.brief(drawing.facts).reasons.size) { return 1 }
+    judged = large.judge(drawing.facts).truth
+    if not is_quick("brief {seed}", limit, () => large.brief(drawing.facts).truth == judged) {
+      return 1
+    }
 
     small = drawing.rule(1_000)
-    if not is_quick("shortcuts {seed}", () => small.shortcuts(Facts()).size) { return 1 }
+    if not is_quick("shortcuts {seed}", limit, () => small.shortcuts(Facts()).all(settles)) {
+      return 1
+    }
   }
 
   0

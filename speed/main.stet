@@ -1,6 +1,9 @@
 // Times the slowest kinds of rule, and exits with 1 if any takes over a second or is misjudged.
 // test/speed.sh runs it as an optimized build.
 import truth { Facts, Rule, Truth }
+import ./helpers/timing { is_quick }
+
+const limit = 1s
 
 // Has 200 mentions. The 12 repeated labels cancel out, so every filling of them has to be compared.
 fn canceling_parts() -> List<Rule<Text>> {
@@ -58,12 +61,13 @@ fn first_ys(count: Int) -> Facts<Text> {
   facts
 }
 
-fn is_quick(name: Str, facts: Facts<Text>, expected: Truth, build: fn() -> Rule<Text>) -> Bool {
-  start = Clock.monotonic()
-  answer = build().judge(facts)
-  taken = Clock.monotonic() - start
-  Console.print("{name}: {answer.truth}, with {answer.reasons.size} reasons, in {taken.ms()} ms")
-  answer.truth == expected and taken <= 1s
+fn is_judged_quickly(
+  name: Str,
+  facts: Facts<Text>,
+  expected: Truth,
+  build: fn() -> Rule<Text>,
+) -> Bool {
+  is_quick(name, limit, () => build().judge(facts).truth == expected)
 }
 
 // Any one of 1,000 labels will do, and the 12 repeated labels after them make no difference.
@@ -75,38 +79,50 @@ fn redundant_rule() -> Rule<Text> {
 // Every fact is yes, and a brief answer should keep `expected` of them.
 fn is_quick_in_brief(name: Str, rule: Rule<Text>, expected: Size) -> Bool {
   facts = first_ys(rule.labels().size)
-  start = Clock.monotonic()
-  answer = rule.brief(facts)
-  taken = Clock.monotonic() - start
-  Console.print("{name}, in brief: {answer.reasons.size} reasons, in {taken.ms()} ms")
-  answer.truth == :yes and answer.reasons.size == expected and taken <= 1s
+  is_quick("{name}, in brief", limit, () => {
+    answer = rule.brief(facts)
+    answer.truth == :yes and answer.reasons.size == expected
+  })
 }
 
 // Each course needs its own pass, and the rules of the two before it.
-fn is_counted_quickly(course_count: Size) -> Bool {
-  start = Clock.monotonic()
+fn last_course(course_count: Size) -> Rule<Text> {
   var before = Rule<Text>.of("c0"), last = Rule<Text>.of("c1")
   for at in 2..course_count {
     before = replace(edit last, Rule.all([Rule.of("c{at}"), last, before]))
   }
 
-  is_right = List.filled(course_count, last).all(rule => rule.mention_count() == Int.max_value())
-  taken = Clock.monotonic() - start
-  Console.print("{course_count} courses: built and counted in {taken.ms()} ms")
-  is_right and taken <= 1s
+  last
+}
+
+fn is_counted_quickly(course_count: Size) -> Bool {
+  is_quick("{course_count} courses, built and counted", limit, () => {
+    copies = List.filled(course_count, last_course(course_count))
+    copies.all(rule => rule.mention_count() == Int.max_value())
+  })
 }
 
 fn main() -> u8 {
   results = [
-    is_quick("wide, held up", first_ys(0), :unknown, wide_rule),
-    is_quick("wide, settled", first_ys(88), :yes, wide_rule),
-    is_quick("deep, held up", first_ys(0), :unknown, deep_rule),
-    is_quick("deep, settled", first_ys(176), :yes, deep_rule),
-    is_quick("wrapped", first_ys(0), :unknown, () => wrapped(wide_rule())),
-    is_quick("padded", first_ys(0), :unknown, () => padded(wide_rule())),
-    is_quick("overruled", first_ys(0), :unknown, overruled_rule),
-    is_quick("a chain with no repeats", first_ys(0), :unknown, () => chain(50_000, 50_000)),
-    is_quick("a chain beyond the limit", first_ys(0), :unknown, () => chain(50_000, 25_000)),
+    is_judged_quickly("wide, held up", first_ys(0), :unknown, wide_rule),
+    is_judged_quickly("wide, settled", first_ys(88), :yes, wide_rule),
+    is_judged_quickly("deep, held up", first_ys(0), :unknown, deep_rule),
+    is_judged_quickly("deep, settled", first_ys(176), :yes, deep_rule),
+    is_judged_quickly("wrapped", first_ys(0), :unknown, () => wrapped(wide_rule())),
+    is_judged_quickly("padded", first_ys(0), :unknown, () => padded(wide_rule())),
+    is_judged_quickly("overruled", first_ys(0), :unknown, overruled_rule),
+    is_judged_quickly(
+      "a chain with no repeats",
+      first_ys(0),
+      :unknown,
+      () => chain(50_000, 50_000),
+    ),
+    is_judged_quickly(
+      "a chain beyond the limit",
+      first_ys(0),
+      :unknown,
+      () => chain(50_000, 25_000),
+    ),
     is_quick_in_brief("a chain", chain(1_000, 1_000), 1_000),
     is_quick_in_brief("redundant", redundant_rule(), 1),
     is_counted_quickly(100),
