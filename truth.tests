@@ -15,35 +15,35 @@ test "not swaps yes and no, and keeps the fact as it was given" {
 }
 
 // Labels each truth with its position.
-fn numbered(truths: [Truth]) -> List<Answer<Int>> {
+fn answers_of(truths: [Truth]) -> List<Answer<Int>> {
   List.filled_by(truths.size, at => fact(at, truths[at]))
 }
 
 test "a threshold that's met is settled by every part that's yes" {
-  answer = at_least(2, numbered([:yes, :no, :yes, :contradictory, :yes]))
+  answer = at_least(2, answers_of([:yes, :no, :yes, :contradictory, :yes]))
   expect answer.truth == :yes and answer.settled_by() == [0, 2, 4] and answer.to_ask() == []
 }
 
 test "a threshold that's out of reach is settled by every part that's no" {
-  answer = at_least(3, numbered([:no, :yes, :unknown, :no]))
+  answer = at_least(3, answers_of([:no, :yes, :unknown, :no]))
   expect answer.truth == :no and answer.settled_by() == [0, 3] and answer.to_ask() == []
 }
 
 test "a threshold that's held up tells missing facts from conflicting ones" {
-  answer = at_least(2, numbered([:unknown, :yes, :contradictory, :no, :unknown]))
+  answer = at_least(2, answers_of([:unknown, :yes, :contradictory, :no, :unknown]))
   expect answer.truth == :contradictory and answer.settled_by() == []
   expect answer.to_ask() == [0, 2, 4] and answer.missing() == [0, 4] and answer.conflicting() == [2]
 }
 
 test "a threshold that no facts could change has no reasons" {
-  parts = numbered([each(Truth.all), each(Truth.all)])
+  parts = answers_of([each(Truth.all), each(Truth.all)])
   met = at_least(each(0, -1, Int.min_value()), parts)
   unmet = at_least(each(3, Int.max_value()), parts)
   expect met.truth == :yes and met.reasons.is_empty()
   expect unmet.truth == :no and unmet.reasons.is_empty()
 }
 
-expect all(numbered([])).truth == :yes and any(numbered([])).truth == :no
+expect all(answers_of([])).truth == :yes and any(answers_of([])).truth == :no
 
 test "nothing is asked about a branch that's already settled" {
   identity = any([fact("passport", :yes), fact("license", :contradictory), fact("card", :unknown)])
@@ -84,7 +84,7 @@ test "a label that's given two truths is two facts, which aren't pooled" {
 
   // Two different labels show what two facts would give.
   needed = each(1, 2)
-  apart = at_least(needed, numbered([first, second]))
+  apart = at_least(needed, answers_of([first, second]))
   parts = [fact(0, first), fact(0, second)]
   joined = if needed == 1 { parts[0].or(parts[1]) } else { parts[0].and(parts[1]) }
   for answer in [at_least(needed, parts), joined] {
@@ -111,7 +111,7 @@ test "answers are equal whatever order their reasons are in" {
 }
 
 test "large answers are equal however they were nested" {
-  many = all(numbered(List.filled(few_reasons + 1, Truth.unknown)))
+  many = all(answers_of(List.filled(few_reasons + 1, Truth.unknown)))
   logged = fact(-1, :unknown).and(many)
   expect logged.put_first.size == 1
   expect logged == many.and(fact(-1, :unknown)) and logged != many
@@ -208,9 +208,9 @@ test "a label can be a record that holds text and variants" {
 test "an explanation gives each reason with its own truth" {
   expect fact("adult", :no).and(fact("banned", :yes).not()).explain()
     == "no (adult: no, banned: yes)"
-  expect any(numbered([:unknown, :no, :contradictory])).explain()
+  expect any(answers_of([:unknown, :no, :contradictory])).explain()
     == "contradictory (0: unknown, 2: contradictory)"
-  expect all(numbered([])).explain() == "yes"
+  expect all(answers_of([])).explain() == "yes"
 }
 
 test "a label can't start a new line in an explanation" {
@@ -222,8 +222,8 @@ test "a label can't start a new line in an explanation" {
 
 // This would run out of time if each step copied the reasons so far.
 test "a long list and a long chain keep every reason" {
-  parts = numbered(List.filled(100_000, Truth.unknown))
-  var every_part = all(numbered([])), some_part = any(numbered([]))
+  parts = answers_of(List.filled(100_000, Truth.unknown))
+  var every_part = all(answers_of([])), some_part = any(answers_of([]))
   for part in parts {
     every_part = every_part.and(part)
     some_part = some_part.or(part)
@@ -235,8 +235,8 @@ test "a long list and a long chain keep every reason" {
 }
 
 test "a long chain that's nested the other way keeps every reason, in order" {
-  parts = numbered(List.filled(100_000, each(Truth.unknown, :yes)))
-  var every_part = all(numbered([])), some_part = any(numbered([]))
+  parts = answers_of(List.filled(100_000, each(Truth.unknown, :yes)))
+  var every_part = all(answers_of([])), some_part = any(answers_of([]))
   for part in reverse parts {
     every_part = part.and(every_part)
     some_part = part.or(some_part)
@@ -256,13 +256,13 @@ test "a long chain can grow at both ends, and mix its connectives" {
 }
 
 test "a long chain that keeps putting the same facts first names each one once" {
-  var so_far = all(numbered([]))
+  var so_far = all(answers_of([]))
   for step in reverse 0..100_000 { so_far = fact(step % 20_000, :unknown).and(so_far) }
   expect so_far.to_ask() == List.filled_by(20_000, at => at)
 }
 
 test "a long chain of all keeps every reason" {
-  var so_far = all(numbered([]))
+  var so_far = all(answers_of([]))
   for label in 0..100_000 { so_far = all([so_far, fact(label, :unknown)]) }
   expect so_far.to_ask() == List.filled_by(100_000, at => at)
 }

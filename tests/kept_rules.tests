@@ -9,7 +9,7 @@ fn given(reports: [(Str, Truth)]) -> Facts<Text> {
   facts
 }
 
-fn numbered(prefix: Str, first: Int, last: Int) -> List<Text> {
+fn label_range(prefix: Str, first: Int, last: Int) -> List<Text> {
   List.filled_by(last - first + 1, at => "{prefix}{first + at}")
 }
 
@@ -107,14 +107,14 @@ test "a held-up rule asks in the order of its open parts, and not of first menti
 }
 
 test "a threshold over 200 parts asks about none of the 12 facts that cancel out" {
-  xs = numbered("x", 1, 12).map(label => is_so(label))
-  ys = numbered("y", 1, 176).map(label => is_so(label))
+  xs = label_range("x", 1, 12).map(label => is_so(label))
+  ys = label_range("y", 1, 176).map(label => is_so(label))
   rule = Rule.at_least(100, xs + xs.map(x => x.not()) + ys)
   open = rule.judge(given([]))
-  expect open.truth == :unknown and open.to_ask() == numbered("y", 1, 176)
+  expect open.truth == :unknown and open.to_ask() == label_range("y", 1, 176)
 
-  met = rule.judge(given(numbered("y", 1, 88).map(label => (label[..], Truth.yes))))
-  expect met.truth == :yes and met.settled_by() == numbered("y", 1, 88)
+  met = rule.judge(given(label_range("y", 1, 88).map(label => (label[..], Truth.yes))))
+  expect met.truth == :yes and met.settled_by() == label_range("y", 1, 88)
 }
 
 test "a judged answer combines like any other, and gives way to one that its parts settle" {
@@ -129,7 +129,7 @@ test "a judged answer combines like any other, and gives way to one that its par
 }
 
 fn each_or_its_opposite(count: Int) -> Rule<Text> {
-  Rule.all(numbered("x", 1, count).map(label => is_so(label).or(is_so(label).not())))
+  Rule.all(label_range("x", 1, count).map(label => is_so(label).or(is_so(label).not())))
 }
 
 test "a rule with 12 repeated labels is judged as a whole" {
@@ -142,9 +142,9 @@ test "a rule with 13 repeated labels isn't, however few of them are open" {
   expect not rule.is_judged_whole()
 
   known_count = each(0, 1, 12)
-  facts = given(numbered("x", 1, known_count).map(label => (label[..], Truth.yes)))
+  facts = given(label_range("x", 1, known_count).map(label => (label[..], Truth.yes)))
   answer = rule.judge(facts)
-  expect answer.truth == :unknown and answer.to_ask() == numbered("x", known_count + 1, 13)
+  expect answer.truth == :unknown and answer.to_ask() == label_range("x", known_count + 1, 13)
   expect shortcuts(rule, facts)
     == if known_count == 12 { ["x13 yes -> yes", "x13 no -> yes"] } else { [] }
 }
@@ -154,7 +154,7 @@ test "every mention counts toward the limit" {
   expect Rule.all([twelve, twelve, is_so("y")]).is_judged_whole()
   expect not twelve.and(Rule.at_least(0, [is_so("y"), is_so("y")])).is_judged_whole()
 
-  once_each = Rule.all(numbered("x", 1, 13).map(label => is_so(label)))
+  once_each = Rule.all(label_range("x", 1, 13).map(label => is_so(label)))
   expect once_each.is_judged_whole() and not once_each.or(once_each).is_judged_whole()
 }
 
@@ -237,11 +237,11 @@ test "a rule that no facts could change needs no reasons, unless it's beyond the
 
   beyond = each_or_its_opposite(13)
   answer = beyond.brief(all_yes(beyond))
-  expect answer.truth == :yes and answer.settled_by() == numbered("x", 1, 13)
+  expect answer.truth == :yes and answer.settled_by() == label_range("x", 1, 13)
 }
 
 test "a brief answer keeps 1,000 reasons if it needs them all" {
-  labels = numbered("x", 1, 1_000)
+  labels = label_range("x", 1, 1_000)
   rule = Rule.all(labels.map(label => is_so(label)))
   answer = rule.brief(all_yes(rule))
   expect answer.truth == :yes and answer.settled_by() == labels
@@ -326,7 +326,7 @@ test "the least and greatest thresholds keep their mentions, and give no reasons
 }
 
 test "stating a shared block just once keeps a rule within the limit" {
-  conditions = numbered("b", 0, 11)
+  conditions = label_range("b", 0, 11)
   basic = Rule.all(conditions.map(label => is_so(label)))
   joint = is_so("married").and(is_so("joint_low"))
   own = is_so("married").not().and(is_so("own_low"))

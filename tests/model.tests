@@ -1,5 +1,6 @@
 // Compares the package, as its users see it, with a slow model that keeps its reasons in a list.
 import truth { Answer, Fact, Facts, Truth, fact }
+import ./helpers { threshold }
 
 // With so few labels, one often comes up twice, with the same truth or with another.
 const label_count = 6
@@ -22,9 +23,6 @@ fn facts_in_run(first: RunStart, size: RunSize, known: Truth) -> List<Fact<Int>>
   List.filled_by(size, at => Fact { label: first + at, truth: known })
 }
 
-// Goes one outside the useful range at each end.
-fn threshold(pick: u8, parts: [Call]) -> Int { Int(pick) % (parts.size + 2) }
-
 fn Call.answer(self) -> Answer<Int> {
   match self {
     :fact(label, known) => fact(Int(label), known)
@@ -36,7 +34,7 @@ fn Call.answer(self) -> Answer<Int> {
     :all(parts) => truth.all(parts.map(part => part.answer()))
     :any(parts) => truth.any(parts.map(part => part.answer()))
     :at_least(pick, parts) =>
-      truth.at_least(threshold(pick, parts), parts.map(part => part.answer()))
+      truth.at_least(threshold(pick, parts.size), parts.map(part => part.answer()))
   }
 }
 
@@ -56,7 +54,7 @@ fn Call.model(self) -> Model {
     :all(parts) => model_at_least(parts.size, parts.map(part => part.model()))
     :any(parts) => model_at_least(1, parts.map(part => part.model()))
     :at_least(pick, parts) =>
-      model_at_least(threshold(pick, parts), parts.map(part => part.model()))
+      model_at_least(threshold(pick, parts.size), parts.map(part => part.model()))
   }
 }
 

@@ -2,19 +2,22 @@
 // compare one judged answer with another, so they don't share the slow model's idea of judging.
 import random
 import truth { Fact, Facts, Rule, Truth }
-import ./rule_model { Shape, facts_of, fillings, label_count, tangled_shape }
+import ./helpers { facts_of }
+import ./rule_model {
+  Shape, fillings, full_padding, label_count, tangled_shape, with_padding_facts,
+}
 
 // Adds enough repeated labels to pass the limit, or else none. Their facts are yes.
 fn drawn_rule(edit rng: random.Rng, is_judged_whole: Bool) -> Rule<Int> {
   mentions = label_count + 1 + rng.below(6)
-  padding = Shape.padding(if is_judged_whole { 0 } else { 13 })
+  padding = Shape.padding(if is_judged_whole { 0 } else { full_padding })
   rule = tangled_shape(edit rng, mentions).rule().and(padding.rule())
   expect rule.is_judged_whole() == is_judged_whole
   rule
 }
 
 fn drawn_truths(edit rng: random.Rng) -> List<Truth> {
-  List.filled_by(label_count, _ => Truth.all[rng.below(4)]) + List.filled(13, Truth.yes)
+  with_padding_facts(List.filled_by(label_count, _ => Truth.all[rng.below(4)]))
 }
 
 test "a yes or a no rests on definite facts that are enough, and no filling reverses it" (

@@ -1,12 +1,20 @@
 // Compares kept rules with a slow model, which makes the calls on answers, and tries every filling.
 import random
-import truth { Answer, Fact, Facts, Rule, Shortcut, Truth }
+import truth { Answer, Fact, Rule, Shortcut, Truth }
+import ./helpers { facts_of, threshold }
 
 // With so few labels, most rules repeat some and mention others once.
 pub const label_count = 7
 
+// The most repeated labels that a rule can have and be judged as a whole. It's from README.md, and
+// isn't taken from the code that this checks.
+const repeat_limit = 12
+
+// Padding with this many labels puts any rule beyond the limit.
+pub const full_padding = repeat_limit + 1
+
 pub type Label = Int where 0 <= it < label_count
-pub type PaddingSize = Int where 0 <= it <= 13
+pub type PaddingSize = Int where 0 <= it <= full_padding
 
 pub type Shape =
   | fact(Label)
@@ -18,11 +26,12 @@ pub type Shape =
   | at_least(u8, List<Shape>)
   | padding(PaddingSize)  // `all` of that many other labels, twice over, whose facts are yes.
 
-// Goes one outside the useful range at each end.
-fn threshold(pick: u8, parts: [Shape]) -> Int { Int(pick) % (parts.size + 2) }
-
 fn padding_labels(size: PaddingSize) -> List<Int> {
   List.filled_by(2 * size, at => label_count + at / 2)
+}
+
+pub fn with_padding_facts(truths: [Truth]) -> List<Truth> {
+  truths + List.filled(full_padding, Truth.yes)
 }
 
 pub fn Shape.rule(self) -> Rule<Int> {
@@ -33,7 +42,8 @@ pub fn Shape.rule(self) -> Rule<Int> {
     :either(left, right) => left.rule().or(right.rule())
     :all(parts) => Rule.all(parts.map(part => part.rule()))
     :any(parts) => Rule.any(parts.map(part => part.rule()))
-    :at_least(pick, parts) => Rule.at_least(threshold(pick, parts), parts.map(part => part.rule()))
+    :at_least(pick, parts) =>
+      Rule.at_least(threshold(pick, parts.size), parts.map(part => part.rule()))
     :padding(size) => Rule.all(padding_labels(size).map(label => Rule.of(label)))
   }
 }
@@ -48,7 +58,7 @@ fn Shape.plain_answer(self, truths: [Truth]) -> Answer<Int> {
     :all(parts) => truth.all(parts.map(part => part.plain_answer(truths)))
     :any(parts) => truth.any(parts.map(part => part.plain_answer(truths)))
     :at_least(pick, parts) =>
-      truth.at_least(threshold(pick, parts), parts.map(part => part.plain_answer(truths)))
+      truth.at_least(threshold(pick, parts.size), parts.map(part => part.plain_answer(truths)))
     :padding(size) => truth.all(padding_labels(size).map(label => truth.fact(label, truths[label])))
   }
 }
@@ -67,12 +77,6 @@ fn Shape.labels(self) -> List<Int> {
   var labels = List<Int>()
   for label in @mentions() { labels.push_unique(label) }
   labels
-}
-
-pub fn facts_of(truths: [Truth]) -> Facts<Int> {
-  var facts = Facts<Int>()
-  for label, known in truths { facts.report(label, known) }
-  facts
 }
 
 // Returns every way to make the chosen labels yes or no, where they're open.
@@ -101,7 +105,7 @@ fn Shape.model(self, truths: [Truth]) -> Judged {
   plain = @plain_answer(truths)
   mentions = @mentions()
   repeated = @labels().filter(label => mentions.count(other => other == label) > 1)
-  if plain.truth.is_definite() or repeated.size > 12 { return Judged.of(plain) }
+  if plain.truth.is_definite() or repeated.size > repeat_limit { return Judged.of(plain) }
 
   outcomes = fillings(truths, @labels()).map(way => @plain_answer(way).truth)
   if outcomes.all(outcome => outcome == outcomes[0]) {
@@ -158,7 +162,7 @@ fn Shape.model_brief(self, truths: [Truth]) -> Judged {
 }
 
 fn Shape.is_needless(self, judged: Judged, reason: Fact<Int>) -> Bool {
-  var others = List.filled(label_count + 13, Truth.unknown)
+  var others = List.filled(label_count + full_padding, Truth.unknown)
   for other in judged.reasons {
     if other != reason { others[other.label] = other.truth }
   }
@@ -167,7 +171,7 @@ fn Shape.is_needless(self, judged: Judged, reason: Fact<Int>) -> Bool {
 }
 
 fn expect_as_modeled(shape: Shape, drawn: [Truth]) {
-  truths = drawn + List.filled(13, Truth.yes)
+  truths = with_padding_facts(drawn)
   rule = shape.rule()
   expect rule.labels() == shape.labels()
   expect rule.mention_count() == shape.mentions().size
@@ -177,7 +181,7 @@ fn expect_as_modeled(shape: Shape, drawn: [Truth]) {
 
 // Facts that aren't reasons are open here, so the model is too slow for 12 labels of padding.
 fn expect_brief_as_modeled(shape: Shape, drawn: [Truth]) {
-  truths = drawn + List.filled(13, Truth.yes)
+  truths = with_padding_facts(drawn)
   expect Judged.of(shape.rule().brief(facts_of(truths))) == shape.model_brief(truths)
 }
 
@@ -222,7 +226,9 @@ test "so does a rule that's close to the limit, on either side" (seed: u64) {
   var rng = random.new(seed)
   shape = tangled_shape(edit rng, label_count + 4)
   truths = List.filled_by(label_count, _ => Truth.all[rng.below(4)])
-  for count in 10..=12 { expect_as_modeled(:both(shape, :padding(count)), truths) }
+  for count in repeat_limit - 2..=repeat_limit {
+    expect_as_modeled(:both(shape, :padding(count)), truths)
+  }
 }
 
 // Every label is repeated, so there are enough fillings for a run of them to be settled at once.
@@ -266,7 +272,7 @@ test "a brief answer is the model's, on both sides of the limit" (seed: u64) {
   var rng = random.new(seed)
   shape = tangled_shape(edit rng, label_count + rng.below(7))
   truths = List.filled_by(label_count, _ => Truth.all[rng.below(6) % 4])  // Most are definite.
-  for count in [0, 13] {
+  for count in [0, full_padding] {
     expect_brief_as_modeled(:both(shape, :padding(count)), truths)
   }
 }

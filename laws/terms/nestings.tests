@@ -1,4 +1,5 @@
 // Compares nested calls with two-valued logic, tried on every way that the open facts could go.
+import ../../tests/helpers { facts_of, threshold }
 import ../../truth { Truth }
 
 const label_count = 5
@@ -20,7 +21,7 @@ fn Shape.to_nesting(self, relabel: fn(Label) -> Int) -> Nesting {
     :both(left, right) => :both(left.to_nesting(relabel), right.to_nesting(relabel))
     :either(left, right) => :either(left.to_nesting(relabel), right.to_nesting(relabel))
     :at_least(pick, parts) =>
-      :at_least(Int(pick) % (parts.size + 2), parts.map(part => part.to_nesting(relabel)))
+      :at_least(threshold(pick, parts.size), parts.map(part => part.to_nesting(relabel)))
   }
 }
 
@@ -52,12 +53,6 @@ fn possible_worlds(truths: [Truth]) -> List<List<Bool>> {
 fn flipped(take world: List<Bool>, label: Int) -> List<Bool> {
   world[label] = not world[label]
   world
-}
-
-fn facts_of(truths: [Truth]) -> Facts<Int> {
-  var facts = Facts<Int>()
-  for label, known in truths { facts.report(label, known) }
-  facts
 }
 
 test "a definite answer is right in every world, and its reasons produce it alone" (
