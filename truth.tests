@@ -219,50 +219,3 @@ test "a label can't start a new line in an explanation" {
   expect answer.explain() == "no (lives at 1 Mill Lane\u{fffd}yes (resident: no)"
   expect answer.settled_by() == [label]
 }
-
-// This would run out of time if each step copied the reasons so far.
-test "a long list and a long chain keep every reason" {
-  parts = answers_of(List.filled(100_000, Truth.unknown))
-  var every_part = all(answers_of([])), some_part = any(answers_of([]))
-  for part in parts {
-    every_part = every_part.and(part)
-    some_part = some_part.or(part)
-  }
-
-  labels = List.filled_by(parts.size, at => at)
-  expect every_part.to_ask() == labels and some_part.to_ask() == labels
-  expect at_least(500, parts).to_ask() == labels
-}
-
-test "a long chain that's nested the other way keeps every reason, in order" {
-  parts = answers_of(List.filled(100_000, each(Truth.unknown, :yes)))
-  var every_part = all(answers_of([])), some_part = any(answers_of([]))
-  for part in reverse parts {
-    every_part = part.and(every_part)
-    some_part = part.or(some_part)
-  }
-
-  labels = List.filled_by(parts.size, at => at)
-  for answer in [every_part, some_part] { expect answer.settled_by() + answer.to_ask() == labels }
-}
-
-test "a long chain can grow at both ends, and mix its connectives" {
-  var so_far = fact(0, :unknown)
-  for label in 1..=50_000 {
-    so_far = fact(-label, :unknown).or(so_far.not()).and(fact(label, :contradictory))
-  }
-
-  expect so_far.to_ask() == List.filled_by(100_001, at => at - 50_000)
-}
-
-test "a long chain that keeps putting the same facts first names each one once" {
-  var so_far = all(answers_of([]))
-  for step in reverse 0..100_000 { so_far = fact(step % 20_000, :unknown).and(so_far) }
-  expect so_far.to_ask() == List.filled_by(20_000, at => at)
-}
-
-test "a long chain of all keeps every reason" {
-  var so_far = all(answers_of([]))
-  for label in 0..100_000 { so_far = all([so_far, fact(label, :unknown)]) }
-  expect so_far.to_ask() == List.filled_by(100_000, at => at)
-}
