@@ -26,6 +26,19 @@ A kept rule goes through these private modules, in this order.
 
 [laws/README.md](laws/README.md) maps the proofs.
 
+## The tests
+Stet gives two folders similar names: tests/ is for tests written in Stet, and test/ is for scripts.
+
+| Where | What goes there | What runs it |
+|-|-|-|
+| NAME.tests, beside NAME.stet | That module's own tests, which can see its private names. truth.tests has the examples of answers. | `stet test` |
+| tests/ | Tests that see the package as a user does: examples of kept rules, the slow models, the laws on generated rules, and long chains. helpers.tests has what they share. | `stet test` |
+| test/ | Shell scripts, for what needs a release or an optimized build. | `stet test --scripts` |
+| speed/ | Programs that time an optimized build against the limits in README.md. | test/speed.sh |
+| slow/ | Scripts that take too long to run on every change. | You, by hand |
+
+A slow model or a spec function may look like a copy of the code that it checks. Keep them apart, since one slip would otherwise change both.
+
 ## A user's release
 Our proofs only cover the types of label that this project uses. When a user releases a program, Stet checks the generic code again for their type, and a proof that fails there stops their release. It has to prove these:
 - **Each guard,** without the help of long claims. So the facts that guards need are in a `where` or a short claim.

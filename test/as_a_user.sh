@@ -5,12 +5,7 @@ set -eu
 # Releases use every core, and test/speed.sh is timing itself beside them.
 renice -n 19 $$
 
-package=$PWD
-project=$(mktemp -d)
-trap 'rm -rf "$project"' EXIT
-cd "$project"
-stet new . tool empty
-stet add "$package" local/truth
+. test/releasing.inc
 
 # Each of the README's examples is proved and released, and prints what its comments say.
 awk '/^```$/ { file = "" } file { print > file } /^```stet$/ { file = "example" ++count ".txt" }' \

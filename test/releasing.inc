@@ -1,4 +1,5 @@
-# Starts a user's project, for test/any_label.sh and slow/more_labels.sh to release programs in.
+# Starts a user's project with the package added, and moves into it. Every script that releases a
+# user's program begins with this.
 package=$PWD
 project=$(mktemp -d)
 trap 'rm -rf "$project"' EXIT
