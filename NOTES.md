@@ -7,7 +7,7 @@ These hold for answers in which each label has one truth. They also hold for a k
 3. The facts given as the reason for a definite answer are enough to produce it alone. For a kept rule, that means judging it on them alone.
 4. An answer that's held up says what to ask: clearing up those facts settles it, and clearing up only others doesn't.
 
-These have no condition but what they state.
+The rest stand by themselves.
 
 5. De Morgan's laws hold for all four truth values, and both sides give the same reasons. That includes a kept rule's judged and brief answers, on both sides of the limit.
 6. Pooling never hides a disagreement or invents one, whatever order the reports come in.

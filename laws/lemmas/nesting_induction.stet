@@ -1,4 +1,4 @@
-// The inductions over a Nesting that the laws in proved.stet rest on.
+// The inductions over a Nesting that the laws in ../answers.stet rest on.
 import ../../truth { Facts }
 import ../terms/nestings { Nesting, agree, is_met, keeps_definite_facts, may_be_met, names }
 
