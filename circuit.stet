@@ -42,6 +42,9 @@ pub fn Circuit.mentions(self) -> List<Size> {
   var pending: List<Size> = [0], visits = Visits()
   while pending.pop() is some(at) {
     decreases Size.largest() - visits.size
+
+    // For a user's release (this comment stops pruning):
+    // `must not panic` needs this to prove the index of a node.
     invariant every waiting in pending { waiting < @nodes.size }
     invariant every label: Size {
       found.count_of(label) + pending.sum(waiting => @times_mentioned(waiting, label))
@@ -53,6 +56,8 @@ pub fn Circuit.mentions(self) -> List<Size> {
       :mention(label) => found.push(label)
       :negation(part) => pending.push(part)
       :at_least(_, first, end) => for part in reverse first..end {
+        // For a user's release (this comment stops pruning):
+        // `must not panic` needs this to prove the index of a node.
         invariant every waiting in pending { waiting < @nodes.size }
         invariant every label: Size {
           found.count_of(label) + pending.sum(waiting => @times_mentioned(waiting, label))
@@ -201,6 +206,9 @@ pub fn Circuit.cited(self, known: [Bool?]) -> List<Size> {
   var pending: List<Size> = [0], visits = Visits()
   while pending.pop() is some(at) {
     decreases Size.largest() - visits.size
+
+    // For a user's release (this comment stops pruning):
+    // `must not panic` needs this to prove the index of a node.
     invariant every waiting in pending { waiting < @nodes.size }
     invariant every label: Size {
       @cites(0, known, label)

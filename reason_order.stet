@@ -67,7 +67,10 @@ fn Answer.add_reasons_to(self, edit listed: Set<Fact<Label>>) {
   claim listed.keys() == followed_by((old listed).keys(), @listing())
   claim listed.size >= (old listed).size
 
+  // For a user's release (this comment stops pruning):
+  // what's known of the old Set's members also holds of its keys.
   proof listing_order.keys_are_members(listed)
+
   proof listing_order.keys_are_members(@reasons)
   proof listing_order.adding_in_turn(listed.keys(), @put_first, @reasons.keys())
 
@@ -88,6 +91,8 @@ fn add_in_reverse<Label: Key + Copy + Owned>(edit listed: Set<Fact<Label>>, more
   claim listed.keys() == followed_by((old listed).keys(), more.reversed())
 
   for at in 0..more.size {
+    // For a user's release (this comment stops pruning):
+    // stating this invariant spares a search for it.
     invariant listed.keys() == followed_by((old listed).keys(), more.reversed()[..at])
 
     // For a user's release (this comment stops pruning):
@@ -160,6 +165,10 @@ proof fn merging_keeps_the_order<Label: Key + Copy + Owned>(
   )
 
   listing_order.distinct_items_are_kept(right.listing())
+
+  // The left side's reasons are added to the right side's Set, and logged.
   listing_order.putting_first(right.put_first, right.reasons.keys(), left.listing())
+
+  // Or the right side's are added to the left side's Set.
   listing_order.putting_last(left.put_first, left.reasons.keys(), right.listing())
 }
