@@ -138,6 +138,9 @@ fn join_agreeing<Label: Key + Copy + Owned>(
 
     invariant joined.listing() == followed_by([], all_passed_on(done, whole))
 
+    // Without this step, the last invariant takes a long search.
+    prove all_passed_on((old parts)[..at + 1], whole)
+      == all_passed_on(done, whole) + part.passed_on(whole)
     proof listing_order.in_two_steps([], all_passed_on(done, whole), part.passed_on(whole))
     if part.truth.accounts_for(whole) { joined = joined.and(part) }
   }
